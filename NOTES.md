@@ -1,0 +1,14 @@
+# Notes
+
+## Open questions
+- **May an acceptor trim slots that it doesn't know to be decided?** The spec says "finished history", and this takes the safer reading, so it may not. The cost is that an acceptor which was away has to learn what it missed before it can trim, so the service has to keep those values until then.
+- **Who may call it?** The spec has no sign-in, and Paxos trusts its members. So anyone who can reach the port can act as a proposer.
+
+## What must always hold
+1. A ballot lower than one that was promised for a slot is never accepted there, even after a restart.
+2. A promise reports the latest accepted value for every slot that it covers.
+3. A trimmed slot is never presented as empty.
+4. What the server has confirmed is on disk: no crash takes back a promise, a vote, a decision or a trim.
+5. A decision never changes, and one ballot never gets votes for two values in a slot.
+6. Only decided slots are trimmed.
+7. A new leader is told of every hole, and of no slot that's known to be decided.
