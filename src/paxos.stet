@@ -1,0 +1,16 @@
+// The words of Paxos. Each range is part of a type, so it's checked once, where a value is read
+// from a request or from the disk.
+
+pub const max_slot = 999_999_999_999_999_999
+
+pub type Slot = Int where 0 <= it <= max_slot
+pub type Ballot = Int where it >= 0
+
+// All that the acceptor remembers about one slot.
+pub data Entry {
+  promised: Ballot = 0,  // No ballot is lower than 0, so that stands for no promise.
+}
+
+// Why the acceptor said no. A refused request changes nothing.
+pub type Refusal =
+  | stale(promised: Ballot)  // A higher ballot has been promised.

@@ -1,0 +1,17 @@
+test "a ballot comes before its slot" {
+  expect parse("PREPARE 7 0") == :prepare(7, 0)
+  expect parse("PREPARE 9223372036854775807 999999999999999999")
+    == :prepare(Int.max_value(), paxos.max_slot)
+}
+
+test "a number that's out of range or malformed is no request" {
+  number = each("-1", "+1", "1.5", "x", "", "9223372036854775808", "18446744073709551617")
+  expect parse("PREPARE {number} 0") is none
+  expect parse("PREPARE 0 {number}") is none
+  expect parse("PREPARE 0 1000000000000000000") is none
+}
+
+test "a request has just its own words" {
+  expect parse(each("", "PREPARE", "PREPARE 1", "PREPARE 1 2 3", "PREPARE  1 2", "prepare 1 2"))
+    is none
+}

@@ -1,0 +1,54 @@
+// Handles one connection. A change gets its reply only once it's safely on disk.
+import error
+import net
+import server/listener
+import server/rules
+import ./paxos { Refusal }
+import ./protocol { Request }
+import ./state { database }
+
+pub const options: listener.Options = listener.Options {
+  idle_timeout: 10m,
+  request_read_timeout: 60s,
+  shutdown_timeout: 4s,
+}
+
+pub fn handle_connection(edit connection: listener.Connection) {
+  loop {
+    connection.mark_idle()  // A shutdown doesn't wait for a connection that is between requests.
+    line = connection.read_line(protocol.max_line_size)
+
+    // The client may be speaking another protocol, so its later lines mustn't run as requests.
+    request = protocol.parse(line) else return connection.send("ERROR syntax\n")
+    answer(edit connection, request) catch e {
+      match e {
+        Refusal(refusal) => connection.send(protocol.refusal_line(refusal))
+        error.Error(failure) => connection.send(report_failure(failure))
+        listener.EndReason(reason) => fail reason
+      }
+    }
+  }
+}
+
+fn answer(edit connection: listener.Connection, request: Request) {
+  match request {
+    :prepare(ballot, slot) => {
+      database.change(rules.no_caller(), (state, _) => state.prepare(ballot, slot))
+      connection.send("PROMISED {ballot} {slot}\n")
+    }
+  }
+}
+
+// Logs why a change wasn't confirmed, and returns the line that tells the client.
+fn report_failure(failure: error.Error) -> Text {
+  Log.line("can't save a change: {failure}")
+  if failure.status == 507 { "ERROR full\n" } else { "ERROR storage\n" }
+}
+
+pub fn send_goodbye(socket: net.Conn, reason: listener.EndReason) {
+  match reason {
+    :too_long => _ = Net.write(socket, "ERROR syntax\n")
+    :full => _ = Net.write(socket, "ERROR busy\n")
+    :draining | :idle | :stopped(_) | :closed | :aborted => {}
+  }
+}
