@@ -2,15 +2,24 @@
 // from a request or from the disk.
 
 pub const max_slot = 999_999_999_999_999_999
+pub const max_value_size = 1 << 20
 
 pub type Slot = Int where 0 <= it <= max_slot
 pub type Ballot = Int where it >= 0
 
+// A value is one word of a line, and means nothing to the acceptor.
+pub type Value = Text
+  where 1 <= it.size <= max_value_size and it.bytes.all(byte => byte is '!'..='~')
+
+pub data Vote { ballot: Ballot, value: Value }
+
 // All that the acceptor remembers about one slot.
 pub data Entry {
   promised: Ballot = 0,  // No ballot is lower than 0, so that stands for no promise.
+  vote: Vote? = none,    // the latest one
 }
 
 // Why the acceptor said no. A refused request changes nothing.
 pub type Refusal =
   | stale(promised: Ballot)  // A higher ballot has been promised.
+  | conflict                 // This ballot has already had a vote for another value.

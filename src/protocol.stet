@@ -1,14 +1,18 @@
 // Reads request lines, and words the parts that replies share. README.md describes the protocol.
-import ./paxos { Ballot, Refusal, Slot }
+import ./paxos { Ballot, Entry, Refusal, Slot, Value }
 
-pub const max_line_size = 256
+pub const max_line_size = paxos.max_value_size + 64  // There's room for a command and two numbers.
 
-pub type Request = | prepare(ballot: Ballot, slot: Slot)
+pub type Request =
+  | prepare(ballot: Ballot, slot: Slot)
+  | accept(ballot: Ballot, slot: Slot, value: Value)
 
 // Returns none unless the line is exactly one request, with single spaces between its words.
 pub fn parse(line: [u8]) -> Request? {
   match (try line.utf8()).split(' ').list() {
     ["PREPARE", ballot, slot] => :prepare(try parse_ballot(ballot), try parse_slot(slot))
+    ["ACCEPT", ballot, slot, value] =>
+      :accept(try parse_ballot(ballot), try parse_slot(slot), try Value.of(value))
     else => none
   }
 }
@@ -16,8 +20,13 @@ pub fn parse(line: [u8]) -> Request? {
 fn parse_ballot(word: Str) -> Ballot? { Ballot.of(try word.parse_digits(10)) }
 fn parse_slot(word: Str) -> Slot? { Slot.of(try word.parse_digits(10)) }
 
+pub fn entry_lines(slot: Slot, entry: Entry) -> Text {
+  if entry.vote is some(vote) { "VOTE {slot} {vote.ballot} {vote.value}\n" } else { "" }
+}
+
 pub fn refusal_line(refusal: Refusal) -> Text {
   match refusal {
     :stale(promised) => "REFUSED stale {promised}\n"
+    :conflict => "REFUSED conflict\n"
   }
 }

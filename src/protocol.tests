@@ -15,3 +15,13 @@ test "a request has just its own words" {
   expect parse(each("", "PREPARE", "PREPARE 1", "PREPARE 1 2 3", "PREPARE  1 2", "prepare 1 2"))
     is none
 }
+
+test "a value is one word of printable ASCII, up to a mebibyte long" {
+  expect parse("ACCEPT 7 0 x=1") == :accept(7, 0, "x=1")
+  expect parse("ACCEPT 7 0 {each("", "a b", "a\tb", "a\r", "é")}") is none
+
+  largest = "x".repeat(1 << 20)
+  longest_line = "ACCEPT {Int.max_value()} {paxos.max_slot} {largest}"
+  expect parse(longest_line) is not none and longest_line.size <= max_line_size
+  expect parse("ACCEPT 7 0 {largest}x") is none
+}

@@ -33,8 +33,12 @@ pub fn handle_connection(edit connection: listener.Connection) {
 fn answer(edit connection: listener.Connection, request: Request) {
   match request {
     :prepare(ballot, slot) => {
-      database.change(rules.no_caller(), (state, _) => state.prepare(ballot, slot))
-      connection.send("PROMISED {ballot} {slot}\n")
+      entry = database.change(rules.no_caller(), (state, _) => state.prepare(ballot, slot))
+      connection.send("{protocol.entry_lines(slot, entry)}PROMISED {ballot} {slot}\n")
+    }
+    :accept(ballot, slot, value) => {
+      database.change(rules.no_caller(), (state, _) => state.accept(ballot, slot, value))
+      connection.send("ACCEPTED {ballot} {slot}\n")
     }
   }
 }
