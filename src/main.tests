@@ -47,14 +47,74 @@ test "a ballot may repeat its value, but not change it" {
   })
 }
 
+test "a standing promise covers every later slot, and reports their votes" {
+  with_server(() => {
+    for slot in [2, 3, 900] {
+      expect send("ann", "ACCEPT 1 {slot} v{slot}") == "ACCEPTED 1 {slot}"
+    }
+
+    expect send("bo", "PREPARE-FROM 5 3") == "VOTE 3 1 v3\nVOTE 900 1 v900\nPROMISED-FROM 5 3"
+
+    power_loss()
+    start([])
+    for slot in [3, 4, 900, 999_999_999_999_999_999] {
+      expect send("cy", "ACCEPT 4 {slot} late") == "REFUSED stale 5"
+      expect send("cy", "PREPARE 4 {slot}") == "REFUSED stale 5"
+    }
+
+    expect send("cy", "ACCEPT 4 2 early") == "ACCEPTED 4 2"
+    expect send("di", "ACCEPT 5 4 new") == "ACCEPTED 5 4"
+  })
+}
+
+test "a standing promise from a later slot leaves the earlier one in force" {
+  with_server(() => {
+    expect send("ann", "PREPARE-FROM 3 0") == "PROMISED-FROM 3 0"
+    expect send("bo", "PREPARE-FROM 7 10") == "PROMISED-FROM 7 10"
+    expect send("cy", "ACCEPT 2 9 x") == "REFUSED stale 3"
+    expect send("cy", "ACCEPT 6 10 x") == "REFUSED stale 7"
+
+    expect send("cy", "PREPARE-FROM 8 5") == "PROMISED-FROM 8 5"
+    expect send("bo", "ACCEPT 7 10 x") == "REFUSED stale 8"
+    expect send("ann", "ACCEPT 3 4 x") == "ACCEPTED 3 4"
+  })
+}
+
+test "a standing promise is refused if any slot that it would cover has a higher one" {
+  with_server(() => {
+    expect send("ann", "PREPARE 9 50") == "PROMISED 9 50"
+    expect send("bo", "PREPARE-FROM 8 50") == "REFUSED stale 9"
+    expect send("bo", "PREPARE-FROM 8 51") == "PROMISED-FROM 8 51"
+    expect send("cy", "PREPARE-FROM 7 0") == "REFUSED stale 9"
+  })
+}
+
+test "a slow reader gets the votes as they were at its promise, and holds nobody up" {
+  with_server(() => {
+    value = "x".repeat(70_000)
+    for slot in 0..4 {
+      expect send("ann", "ACCEPT 1 {slot} {value}") == "ACCEPTED 1 {slot}"
+    }
+
+    expect write_bytes("bo", "PREPARE-FROM 2 0\n", 0s).bytes() == ""
+    wait(1s)  // The server is now stuck partway through its reply.
+    expect send("cy", "ACCEPT 3 3 newer") == "ACCEPTED 3 3"
+
+    votes = List.filled_by(4, slot => "VOTE {slot} 1 {value}\n").join("")
+    expect write_bytes("bo", "", 1s).bytes() == "{votes}PROMISED-FROM 2 0\n"
+  })
+}
+
 test "when a vote races a higher promise, it's either reported or refused" {
   with_server(() => {
+    (prepare, promised) =
+      each(("PREPARE 2 0", "PROMISED 2 0"), ("PREPARE-FROM 2 0", "PROMISED-FROM 2 0"))
     replies = simulate(only: [], () => {
-      tasks.all(() => send("ann", "ACCEPT 1 0 red"), () => send("bo", "PREPARE 2 0"))
+      tasks.all(() => send("ann", "ACCEPT 1 0 red"), () => send("bo", prepare))
     })
 
-    expect replies is ("ACCEPTED 1 0", "VOTE 0 1 red\nPROMISED 2 0")
-      | ("REFUSED stale 2", "PROMISED 2 0")
+    expect replies == ("ACCEPTED 1 0", "VOTE 0 1 red\n{promised}")
+      or replies == ("REFUSED stale 2", promised)
   })
 }
 
@@ -92,6 +152,19 @@ test "whatever fails, a confirmed vote and a confirmed promise are kept" {
 
     late = send("cy", "ACCEPT 4 1 blue")
     expect late == "REFUSED stale 5" or (late == "ACCEPTED 4 1" and promise != "PROMISED 5 1")
+  })
+}
+
+test "whatever fails, a confirmed standing promise is kept, and so is the one before it" {
+  with_server(() => {
+    expect send("ann", "PREPARE-FROM 3 8") == "PROMISED-FROM 3 8"
+    promise = simulate(() => send("bo", "PREPARE-FROM 5 1"))
+
+    power_loss()
+    start([])
+    late = send("cy", "ACCEPT 2 9 blue")
+    expect late == "REFUSED stale 5"
+      or (late == "REFUSED stale 3" and promise != "PROMISED-FROM 5 1")
   })
 }
 

@@ -5,12 +5,15 @@ pub const max_line_size = paxos.max_value_size + 64  // There's room for a comma
 
 pub type Request =
   | prepare(ballot: Ballot, slot: Slot)
+  | prepare_from(ballot: Ballot, first: Slot)
   | accept(ballot: Ballot, slot: Slot, value: Value)
 
 // Returns none unless the line is exactly one request, with single spaces between its words.
 pub fn parse(line: [u8]) -> Request? {
   match (try line.utf8()).split(' ').list() {
     ["PREPARE", ballot, slot] => :prepare(try parse_ballot(ballot), try parse_slot(slot))
+    ["PREPARE-FROM", ballot, first] =>
+      :prepare_from(try parse_ballot(ballot), try parse_slot(first))
     ["ACCEPT", ballot, slot, value] =>
       :accept(try parse_ballot(ballot), try parse_slot(slot), try Value.of(value))
     else => none

@@ -3,7 +3,16 @@ import server/saved_state
 import server/store
 import ./paxos { Ballot, Entry, Refusal, Slot, Value, Vote }
 
-pub type State { pub readonly entries: store.Table<Slot, Entry> = store.Table() }
+pub type Entries = store.Table<Slot, Entry>
+
+pub type State {
+  // A slot that nothing has been said about has no row.
+  pub readonly entries: Entries = store.Table(),
+
+  // A standing promise covers the slot that is its key, and all later slots. Ballots never fall
+  // from one row to the next, so the nearest row at or before a slot is the one that counts.
+  pub readonly standing_promises: store.Table<Slot, Ballot> = store.Table(),
+}
 
 pub State is store.Tables
 
@@ -17,21 +26,52 @@ pub State is saved_state.Stored {
 
 fn State.entry(self, slot: Slot) -> Entry { @entries.get(slot) else Entry {} }
 
+// ## Promises
+
+fn State.standing_promise(self, slot: Slot) -> Ballot {
+  nearest = @standing_promises.all().through(slot).reversed().limit(1).values()
+  nearest.first() else 0
+}
+
+// Returns the slot's entry, unless the slot has been promised to a higher ballot.
+fn State.entry_open_to(self, ballot: Ballot, slot: Slot) -> Entry fails Refusal {
+  entry = @entry(slot)
+  promised = max(entry.promised, @standing_promise(slot))
+  if ballot < promised { fail Refusal.stale(promised) }
+  entry
+}
+
+fn State.highest_promise_from(self, first: Slot) -> Ballot {
+  var highest = @standing_promise(paxos.max_slot)
+  for row in @entries.all().from(first) { highest = max(highest, row.value().promised) }
+  highest
+}
+
 // Promises to accept no lower ballot in this slot, and returns the slot's entry. The same ballot
 // may ask again, since its reply may have been lost.
 pub fn State.prepare(edit self, ballot: Ballot, slot: Slot) -> Entry fails Refusal {
-  var entry = @entry(slot)
-  if ballot < entry.promised { fail Refusal.stale(entry.promised) }
-
+  var entry = @entry_open_to(ballot, slot)
   entry.promised = ballot
   @entries.put(slot, entry)
   entry
 }
 
+// Makes that promise for `first` and every later slot. Returns the entries as they are now, which
+// copies no rows, so that a long report can be sent while other changes go on.
+pub fn State.prepare_from(edit self, ballot: Ballot, first: Slot) -> Entries fails Refusal {
+  promised = @highest_promise_from(first)
+  if ballot < promised { fail Refusal.stale(promised) }
+
+  _ = @standing_promises.remove_range(:between(first, paxos.max_slot + 1))
+  @standing_promises.put(first, ballot)
+  copy @entries
+}
+
+// ## Votes
+
 // Votes for a value. That's a promise too, so a late request can't replace a newer vote.
 pub fn State.accept(edit self, ballot: Ballot, slot: Slot, value: Value) fails Refusal {
-  entry = @entry(slot)
-  if ballot < entry.promised { fail Refusal.stale(entry.promised) }
+  entry = @entry_open_to(ballot, slot)
   if entry.vote is some(vote) and vote.ballot == ballot and vote.value != value {
     fail Refusal.conflict
   }

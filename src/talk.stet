@@ -3,9 +3,11 @@ import error
 import net
 import server/listener
 import server/rules
-import ./paxos { Refusal }
+import ./paxos { Refusal, Slot }
 import ./protocol { Request }
-import ./state { database }
+import ./state { database, Entries }
+
+const batch_size = 64 << 10  // A long reply is sent in pieces of about this many bytes.
 
 pub const options: listener.Options = listener.Options {
   idle_timeout: 10m,
@@ -36,11 +38,26 @@ fn answer(edit connection: listener.Connection, request: Request) {
       entry = database.change(rules.no_caller(), (state, _) => state.prepare(ballot, slot))
       connection.send("{protocol.entry_lines(slot, entry)}PROMISED {ballot} {slot}\n")
     }
+    :prepare_from(ballot, first) => {
+      entries = database.change(rules.no_caller(), (state, _) => state.prepare_from(ballot, first))
+      send_entries(edit connection, entries, first, paxos.max_slot)
+      connection.send("PROMISED-FROM {ballot} {first}\n")
+    }
     :accept(ballot, slot, value) => {
       database.change(rules.no_caller(), (state, _) => state.accept(ballot, slot, value))
       connection.send("ACCEPTED {ballot} {slot}\n")
     }
   }
+}
+
+fn send_entries(edit connection: listener.Connection, entries: Entries, first: Slot, last: Slot) {
+  var batch = ""
+  for row in entries.all().from(first).through(last) {
+    batch.add(protocol.entry_lines(row.key(), row.value()))
+    if batch.size >= batch_size { connection.send(replace(edit batch, "")) }
+  }
+
+  connection.send(batch)
 }
 
 // Logs why a change wasn't confirmed, and returns the line that tells the client.
