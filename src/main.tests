@@ -89,6 +89,40 @@ test "a standing promise is refused if any slot that it would cover has a higher
   })
 }
 
+test "a decision is final, and is reported beside the vote" {
+  with_server(() => {
+    expect send("ann", "ACCEPT 1 0 red") == "ACCEPTED 1 0"
+    for _ in 0..2 { expect send("bo", "LEARN 0 blue") == "LEARNED 0" }
+    expect send("ann", "LEARN 0 red") == "REFUSED decided"
+    expect send("ann", "ACCEPT 9 0 red") == "REFUSED decided"
+    expect send("cy", "PREPARE 3 0") == "VOTE 0 1 red\nDECIDED 0 blue\nPROMISED 3 0"
+    expect send("cy", "ACCEPT 3 0 blue") == "ACCEPTED 3 0"
+  })
+}
+
+test "a read lists the votes and decisions in its range, and includes both ends" {
+  with_server(() => {
+    for slot in [0, 1, 4] {
+      expect send("ann", "LEARN {slot} v{slot}") == "LEARNED {slot}"
+    }
+
+    expect send("ann", "PREPARE 1 2") == "PROMISED 1 2"
+    expect send("ann", "ACCEPT 1 3 v3") == "ACCEPTED 1 3"
+    expect send("bo", "READ 1 3") == "DECIDED 1 v1\nVOTE 3 1 v3\nEND"
+    expect send("bo", "READ 5 9") == "END"
+  })
+}
+
+test "of two decisions that race, only one is kept" {
+  with_server(() => {
+    replies =
+      simulate(only: [], () => tasks.map(["ann", "bo"], name => send(name, "LEARN 0 {name}")))
+    expect replies.sorted() == ["LEARNED 0", "REFUSED decided"]
+    winner = if replies[0] == "LEARNED 0" { "ann" } else { "bo" }
+    expect send("cy", "READ 0 0") == "DECIDED 0 {winner}\nEND"
+  })
+}
+
 test "a slow reader gets the votes as they were at its promise, and holds nobody up" {
   with_server(() => {
     value = "x".repeat(70_000)

@@ -17,9 +17,15 @@ pub data Vote { ballot: Ballot, value: Value }
 pub data Entry {
   promised: Ballot = 0,  // No ballot is lower than 0, so that stands for no promise.
   vote: Vote? = none,    // the latest one
+  decision: Value? = none,
+}
+
+pub fn Entry.is_decided_against(self, value: Value) -> Bool {
+  @decision is some(decision) and decision != value
 }
 
 // Why the acceptor said no. A refused request changes nothing.
 pub type Refusal =
   | stale(promised: Ballot)  // A higher ballot has been promised.
   | conflict                 // This ballot has already had a vote for another value.
+  | decided                  // The slot has been decided with another value.

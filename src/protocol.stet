@@ -7,6 +7,8 @@ pub type Request =
   | prepare(ballot: Ballot, slot: Slot)
   | prepare_from(ballot: Ballot, first: Slot)
   | accept(ballot: Ballot, slot: Slot, value: Value)
+  | learn(slot: Slot, value: Value)
+  | list(first: Slot, last: Slot)
 
 // Returns none unless the line is exactly one request, with single spaces between its words.
 pub fn parse(line: [u8]) -> Request? {
@@ -16,6 +18,12 @@ pub fn parse(line: [u8]) -> Request? {
       :prepare_from(try parse_ballot(ballot), try parse_slot(first))
     ["ACCEPT", ballot, slot, value] =>
       :accept(try parse_ballot(ballot), try parse_slot(slot), try Value.of(value))
+    ["LEARN", slot, value] => :learn(try parse_slot(slot), try Value.of(value))
+    ["READ", first_word, last_word] => {
+      first = try parse_slot(first_word)
+      last = try parse_slot(last_word)
+      if first <= last { :list(first, last) } else { none }
+    }
     else => none
   }
 }
@@ -24,12 +32,16 @@ fn parse_ballot(word: Str) -> Ballot? { Ballot.of(try word.parse_digits(10)) }
 fn parse_slot(word: Str) -> Slot? { Slot.of(try word.parse_digits(10)) }
 
 pub fn entry_lines(slot: Slot, entry: Entry) -> Text {
-  if entry.vote is some(vote) { "VOTE {slot} {vote.ballot} {vote.value}\n" } else { "" }
+  var lines = ""
+  if entry.vote is some(vote) { lines.add("VOTE {slot} {vote.ballot} {vote.value}\n") }
+  if entry.decision is some(value) { lines.add("DECIDED {slot} {value}\n") }
+  lines
 }
 
 pub fn refusal_line(refusal: Refusal) -> Text {
   match refusal {
     :stale(promised) => "REFUSED stale {promised}\n"
     :conflict => "REFUSED conflict\n"
+    :decided => "REFUSED decided\n"
   }
 }

@@ -25,3 +25,8 @@ test "a value is one word of printable ASCII, up to a mebibyte long" {
   expect parse(longest_line) is not none and longest_line.size <= max_line_size
   expect parse("ACCEPT 7 0 {largest}x") is none
 }
+
+test "a range can't end before it starts" {
+  expect parse("READ 3 3") == :list(3, 3)
+  expect parse("READ 3 2") is none
+}

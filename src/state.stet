@@ -72,9 +72,20 @@ pub fn State.prepare_from(edit self, ballot: Ballot, first: Slot) -> Entries fai
 // Votes for a value. That's a promise too, so a late request can't replace a newer vote.
 pub fn State.accept(edit self, ballot: Ballot, slot: Slot, value: Value) fails Refusal {
   entry = @entry_open_to(ballot, slot)
+  if entry.is_decided_against(value) { fail Refusal.decided }
   if entry.vote is some(vote) and vote.ballot == ballot and vote.value != value {
     fail Refusal.conflict
   }
 
   @entries.put(slot, Entry { ..entry, promised: ballot, vote: Vote { ballot, value } })
+}
+
+// ## Decisions
+
+// Records what a majority chose. This acceptor needn't have voted for it, and can't check it.
+pub fn State.learn(edit self, slot: Slot, value: Value) fails Refusal {
+  entry = @entry(slot)
+  if entry.is_decided_against(value) { fail Refusal.decided }
+
+  @entries.put(slot, Entry { ..entry, decision: value })
 }

@@ -1,4 +1,5 @@
-// Handles one connection. A change gets its reply only once it's safely on disk.
+// Handles one connection. A change gets its reply only once it's safely on disk, and a read sees
+// only what's on disk.
 import error
 import net
 import server/listener
@@ -46,6 +47,14 @@ fn answer(edit connection: listener.Connection, request: Request) {
     :accept(ballot, slot, value) => {
       database.change(rules.no_caller(), (state, _) => state.accept(ballot, slot, value))
       connection.send("ACCEPTED {ballot} {slot}\n")
+    }
+    :learn(slot, value) => {
+      database.change(rules.no_caller(), (state, _) => state.learn(slot, value))
+      connection.send("LEARNED {slot}\n")
+    }
+    :list(first, last) => {
+      send_entries(edit connection, database.state().entries, first, last)
+      connection.send("END\n")
     }
   }
 }
