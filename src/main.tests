@@ -113,6 +113,30 @@ test "a read lists the votes and decisions in its range, and includes both ends"
   })
 }
 
+test "the holes are the undecided runs below the last decision, with or without votes" {
+  with_server(() => {
+    expect send("ann", "HOLES 0") == "UNDECIDED-FROM 0"
+    for slot in [0, 4, 6, 7] { expect send("ann", "LEARN {slot} x") == "LEARNED {slot}" }
+    for slot in [2, 9] {
+      expect send("ann", "ACCEPT 1 {slot} x") == "ACCEPTED 1 {slot}"
+    }
+
+    expect send("bo", "HOLES 0") == "HOLE 1 3\nHOLE 5 5\nUNDECIDED-FROM 8"
+    expect send("bo", "HOLES 3") == "HOLE 3 3\nHOLE 5 5\nUNDECIDED-FROM 8"
+    expect send("bo", "HOLES 20") == "UNDECIDED-FROM 20"
+
+    for slot in [5, 3, 2, 1] { expect send("ann", "LEARN {slot} x") == "LEARNED {slot}" }
+    expect send("bo", "HOLES 0") == "UNDECIDED-FROM 8"
+  })
+}
+
+test "a decision in the very last slot leaves one long hole" {
+  with_server(() => {
+    expect send("ann", "LEARN 999999999999999999 x") == "LEARNED 999999999999999999"
+    expect send("ann", "HOLES 0") == "HOLE 0 999999999999999998\nUNDECIDED-FROM 1000000000000000000"
+  })
+}
+
 test "of two decisions that race, only one is kept" {
   with_server(() => {
     replies =

@@ -5,6 +5,7 @@ pub const max_slot = 999_999_999_999_999_999
 pub const max_value_size = 1 << 20
 
 pub type Slot = Int where 0 <= it <= max_slot
+pub type Boundary = Int where 0 <= it <= max_slot + 1  // a slot, or the end of the whole log
 pub type Ballot = Int where it >= 0
 
 // A value is one word of a line, and means nothing to the acceptor.
@@ -23,6 +24,12 @@ pub data Entry {
 pub fn Entry.is_decided_against(self, value: Value) -> Bool {
   @decision is some(decision) and decision != value
 }
+
+// A run of slots that aren't known to be decided.
+pub data Hole { first: Slot, last: Slot } where first <= last
+
+// The slots that a new leader has to fill: the holes, and every slot from `tail` on.
+pub data Undecided { holes: List<Hole>, tail: Boundary }
 
 // Why the acceptor said no. A refused request changes nothing.
 pub type Refusal =

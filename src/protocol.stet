@@ -9,6 +9,7 @@ pub type Request =
   | accept(ballot: Ballot, slot: Slot, value: Value)
   | learn(slot: Slot, value: Value)
   | list(first: Slot, last: Slot)
+  | holes(first: Slot)
 
 // Returns none unless the line is exactly one request, with single spaces between its words.
 pub fn parse(line: [u8]) -> Request? {
@@ -24,6 +25,7 @@ pub fn parse(line: [u8]) -> Request? {
       last = try parse_slot(last_word)
       if first <= last { :list(first, last) } else { none }
     }
+    ["HOLES", first] => :holes(try parse_slot(first))
     else => none
   }
 }

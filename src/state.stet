@@ -1,7 +1,7 @@
 // What the acceptor stores, and the requests that change it. Nothing here waits.
 import server/saved_state
 import server/store
-import ./paxos { Ballot, Entry, Refusal, Slot, Value, Vote }
+import ./paxos { Ballot, Boundary, Entry, Hole, Refusal, Slot, Undecided, Value, Vote }
 
 pub type Entries = store.Table<Slot, Entry>
 
@@ -12,6 +12,8 @@ pub type State {
   // A standing promise covers the slot that is its key, and all later slots. Ballots never fall
   // from one row to the next, so the nearest row at or before a slot is the one that counts.
   pub readonly standing_promises: store.Table<Slot, Ballot> = store.Table(),
+
+  pub readonly first_undecided: Boundary = 0,
 }
 
 pub State is store.Tables
@@ -88,4 +90,23 @@ pub fn State.learn(edit self, slot: Slot, value: Value) fails Refusal {
   if entry.is_decided_against(value) { fail Refusal.decided }
 
   @entries.put(slot, Entry { ..entry, decision: value })
+  while @is_decided(@first_undecided) { @first_undecided += 1 }
+}
+
+fn State.is_decided(self, at: Boundary) -> Bool {
+  slot = Slot.of(at) else return false
+  @entries.read(slot, entry => entry.decision is not none) == true
+}
+
+pub fn State.undecided_from(self, first: Slot) -> Undecided {
+  var holes = List<Hole>()
+  var next: Boundary = max(first, @first_undecided)
+  for row in @entries.all().from(next) {
+    if row.value().decision is none { continue }
+    slot = row.key()
+    if next < slot { holes.push(Hole { first: next, last: slot - 1 }) }
+    next = slot + 1
+  }
+
+  Undecided { holes, tail: next }
 }

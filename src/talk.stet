@@ -4,7 +4,7 @@ import error
 import net
 import server/listener
 import server/rules
-import ./paxos { Refusal, Slot }
+import ./paxos { Hole, Refusal, Slot }
 import ./protocol { Request }
 import ./state { database, Entries }
 
@@ -56,6 +56,11 @@ fn answer(edit connection: listener.Connection, request: Request) {
       send_entries(edit connection, database.state().entries, first, last)
       connection.send("END\n")
     }
+    :holes(first) => {
+      undecided = database.state().undecided_from(first)
+      send_holes(edit connection, undecided.holes)
+      connection.send("UNDECIDED-FROM {undecided.tail}\n")
+    }
   }
 }
 
@@ -63,6 +68,16 @@ fn send_entries(edit connection: listener.Connection, entries: Entries, first: S
   var batch = ""
   for row in entries.all().from(first).through(last) {
     batch.add(protocol.entry_lines(row.key(), row.value()))
+    if batch.size >= batch_size { connection.send(replace(edit batch, "")) }
+  }
+
+  connection.send(batch)
+}
+
+fn send_holes(edit connection: listener.Connection, holes: [Hole]) {
+  var batch = ""
+  for hole in holes {
+    batch.add("HOLE {hole.first} {hole.last}\n")
     if batch.size >= batch_size { connection.send(replace(edit batch, "")) }
   }
 
