@@ -137,6 +137,46 @@ test "a decision in the very last slot leaves one long hole" {
   })
 }
 
+test "every request about a trimmed slot is told so, even after a power failure" {
+  with_server(() => {
+    for slot in 0..3 { expect send("ann", "LEARN {slot} x") == "LEARNED {slot}" }
+    expect send("ann", "TRIM 2") == "TRIMMED 2"
+    expect send("ann", "TRIM 1") == "TRIMMED 1"
+
+    power_loss()
+    start([])
+    for request in [
+      "PREPARE 9 1", "PREPARE-FROM 9 1", "ACCEPT 9 1 x", "LEARN 1 x", "READ 1 5", "HOLES 1",
+    ] {
+      expect send("bo", request) == "REFUSED trimmed 2"
+    }
+
+    expect send("bo", "READ 2 5") == "DECIDED 2 x\nEND"
+    expect send("bo", "STATUS") == "STATUS 2 3"
+  })
+}
+
+test "a trim that would pass an undecided slot removes nothing" {
+  with_server(() => {
+    for slot in [0, 2] { expect send("ann", "LEARN {slot} x") == "LEARNED {slot}" }
+    expect send("ann", "ACCEPT 1 1 x") == "ACCEPTED 1 1"
+    expect send("ann", "TRIM 3") == "REFUSED undecided 1"
+    expect send("ann", "STATUS") == "STATUS 0 1"
+  })
+}
+
+test "when a trim races a promise, the slot is either reported or said to be trimmed" {
+  with_server(() => {
+    expect send("ann", "LEARN 0 x") == "LEARNED 0"
+    (trim, promise) = simulate(only: [], () => {
+      tasks.all(() => send("ann", "TRIM 1"), () => send("bo", "PREPARE-FROM 2 0"))
+    })
+
+    expect trim == "TRIMMED 1"
+    expect promise is "DECIDED 0 x\nPROMISED-FROM 2 0" | "REFUSED trimmed 1"
+  })
+}
+
 test "of two decisions that race, only one is kept" {
   with_server(() => {
     replies =
@@ -223,6 +263,23 @@ test "whatever fails, a confirmed standing promise is kept, and so is the one be
     late = send("cy", "ACCEPT 2 9 blue")
     expect late == "REFUSED stale 5"
       or (late == "REFUSED stale 3" and promise != "PROMISED-FROM 5 1")
+  })
+}
+
+test "whatever fails during a trim, the slot isn't empty and the standing promise is kept" {
+  with_server(() => {
+    expect send("ann", "PREPARE-FROM 5 0") == "PROMISED-FROM 5 0"
+    (learn, trim) = simulate(() => (send("ann", "LEARN 0 x"), send("bo", "TRIM 1")))
+
+    power_loss()
+    start([])
+    match send("cy", "READ 0 0") {
+      "REFUSED trimmed 1" => {}
+      "DECIDED 0 x\nEND" => expect trim != "TRIMMED 1"
+      report => expect report == "END" and learn != "LEARNED 0" and trim != "TRIMMED 1"
+    }
+
+    expect send("cy", "ACCEPT 4 1 y") == "REFUSED stale 5"
   })
 }
 

@@ -33,6 +33,8 @@ pub data Undecided { holes: List<Hole>, tail: Boundary }
 
 // Why the acceptor said no. A refused request changes nothing.
 pub type Refusal =
-  | stale(promised: Ballot)  // A higher ballot has been promised.
-  | conflict                 // This ballot has already had a vote for another value.
-  | decided                  // The slot has been decided with another value.
+  | stale(promised: Ballot)    // A higher ballot has been promised.
+  | conflict                   // This ballot has already had a vote for another value.
+  | decided                    // The slot has been decided with another value.
+  | trimmed(first_kept: Slot)  // The request reaches into history that's gone.
+  | undecided(slot: Slot)      // A trim would remove this slot, which isn't known to be decided.

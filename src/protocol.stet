@@ -10,6 +10,8 @@ pub type Request =
   | learn(slot: Slot, value: Value)
   | list(first: Slot, last: Slot)
   | holes(first: Slot)
+  | trim(end: Slot)
+  | status
 
 // Returns none unless the line is exactly one request, with single spaces between its words.
 pub fn parse(line: [u8]) -> Request? {
@@ -26,6 +28,8 @@ pub fn parse(line: [u8]) -> Request? {
       if first <= last { :list(first, last) } else { none }
     }
     ["HOLES", first] => :holes(try parse_slot(first))
+    ["TRIM", end] => :trim(try parse_slot(end))
+    ["STATUS"] => :status
     else => none
   }
 }
@@ -45,5 +49,7 @@ pub fn refusal_line(refusal: Refusal) -> Text {
     :stale(promised) => "REFUSED stale {promised}\n"
     :conflict => "REFUSED conflict\n"
     :decided => "REFUSED decided\n"
+    :trimmed(first_kept) => "REFUSED trimmed {first_kept}\n"
+    :undecided(slot) => "REFUSED undecided {slot}\n"
   }
 }

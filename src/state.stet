@@ -6,14 +6,15 @@ import ./paxos { Ballot, Boundary, Entry, Hole, Refusal, Slot, Undecided, Value,
 pub type Entries = store.Table<Slot, Entry>
 
 pub type State {
-  // A slot that nothing has been said about has no row.
+  // A slot that nothing has been said about has no row, and nor has one that was trimmed.
   pub readonly entries: Entries = store.Table(),
 
   // A standing promise covers the slot that is its key, and all later slots. Ballots never fall
   // from one row to the next, so the nearest row at or before a slot is the one that counts.
   pub readonly standing_promises: store.Table<Slot, Ballot> = store.Table(),
 
-  pub readonly first_undecided: Boundary = 0,
+  pub readonly first_kept: Slot = 0,           // Every slot before it has been trimmed.
+  pub readonly first_undecided: Boundary = 0,  // Every slot before it has been decided.
 }
 
 pub State is store.Tables
@@ -26,7 +27,23 @@ pub State is saved_state.Stored {
   fn rules(_before: State, _after: State, edit _tx: saved_state.Tx) {}
 }
 
-fn State.entry(self, slot: Slot) -> Entry { @entries.get(slot) else Entry {} }
+// ## Reading
+
+fn State.check_kept(self, slot: Slot) fails Refusal {
+  if slot < @first_kept { fail Refusal.trimmed(@first_kept) }
+}
+
+fn State.entry(self, slot: Slot) -> Entry fails Refusal {
+  @check_kept(slot)
+  @entries.get(slot) else Entry {}
+}
+
+// Returns the entries for a report that begins at `first`. That copies no rows, and later changes
+// don't show in it, so a long report can be sent while they go on.
+pub fn State.snapshot_from(self, first: Slot) -> Entries fails Refusal {
+  @check_kept(first)
+  copy @entries
+}
 
 // ## Promises
 
@@ -58,15 +75,15 @@ pub fn State.prepare(edit self, ballot: Ballot, slot: Slot) -> Entry fails Refus
   entry
 }
 
-// Makes that promise for `first` and every later slot. Returns the entries as they are now, which
-// copies no rows, so that a long report can be sent while other changes go on.
+// Makes that promise for `first` and every later slot. Returns the entries to report.
 pub fn State.prepare_from(edit self, ballot: Ballot, first: Slot) -> Entries fails Refusal {
+  entries = @snapshot_from(first)
   promised = @highest_promise_from(first)
   if ballot < promised { fail Refusal.stale(promised) }
 
   _ = @standing_promises.remove_range(:between(first, paxos.max_slot + 1))
   @standing_promises.put(first, ballot)
-  copy @entries
+  entries
 }
 
 // ## Votes
@@ -98,7 +115,8 @@ fn State.is_decided(self, at: Boundary) -> Bool {
   @entries.read(slot, entry => entry.decision is not none) == true
 }
 
-pub fn State.undecided_from(self, first: Slot) -> Undecided {
+pub fn State.undecided_from(self, first: Slot) -> Undecided fails Refusal {
+  @check_kept(first)
   var holes = List<Hole>()
   var next: Boundary = max(first, @first_undecided)
   for row in @entries.all().from(next) {
@@ -109,4 +127,22 @@ pub fn State.undecided_from(self, first: Slot) -> Undecided {
   }
 
   Undecided { holes, tail: next }
+}
+
+// ## Trimming
+
+// Trims the slots before `end`, but no more than `max_slots` of them. Returns true if that was all.
+pub fn State.trim_toward(edit self, end: Slot, max_slots: Size) -> Bool fails Refusal {
+  if end > @first_undecided { fail Refusal.undecided(@first_undecided) }
+  if end <= @first_kept { return true }
+
+  // A standing promise that began in the trimmed slots still covers those that are kept.
+  first_kept: Slot = min(end, @first_kept + max_slots)
+  standing = @standing_promise(first_kept)
+  _ = @standing_promises.remove_range(:before(first_kept))
+  @standing_promises.put(first_kept, standing)
+
+  _ = @entries.remove_range(:before(first_kept))
+  @first_kept = first_kept
+  first_kept == end
 }

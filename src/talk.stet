@@ -8,7 +8,8 @@ import ./paxos { Hole, Refusal, Slot }
 import ./protocol { Request }
 import ./state { database, Entries }
 
-const batch_size = 64 << 10  // A long reply is sent in pieces of about this many bytes.
+const batch_size = 64 << 10    // A long reply is sent in pieces of about this many bytes.
+const slots_per_trim = 10_000  // A long trim is made in steps, since other writers wait for each.
 
 pub const options: listener.Options = listener.Options {
   idle_timeout: 10m,
@@ -53,13 +54,24 @@ fn answer(edit connection: listener.Connection, request: Request) {
       connection.send("LEARNED {slot}\n")
     }
     :list(first, last) => {
-      send_entries(edit connection, database.state().entries, first, last)
+      send_entries(edit connection, database.state().snapshot_from(first), first, last)
       connection.send("END\n")
     }
     :holes(first) => {
       undecided = database.state().undecided_from(first)
       send_holes(edit connection, undecided.holes)
       connection.send("UNDECIDED-FROM {undecided.tail}\n")
+    }
+    :trim(end) => {
+      while not database.change(
+        rules.no_caller(),
+        (state, _) => state.trim_toward(end, slots_per_trim),
+      ) {}
+      connection.send("TRIMMED {end}\n")
+    }
+    :status => {
+      saved = database.state()
+      connection.send("STATUS {saved.first_kept} {saved.first_undecided}\n")
     }
   }
 }
