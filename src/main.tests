@@ -3,6 +3,7 @@ import tasks
 import server/scenarios {
   checkpoint, power_loss, send_sigterm, set_disk_fault, start, wait, write_bytes,
 }
+import ./model { Model, Step }
 
 with scenarios
 
@@ -299,5 +300,21 @@ test "a shutdown doesn't wait for an idle client" {
     send_sigterm()
     expect since.exit_codes() == [0]
     expect checkpoint().at - since.at < 1000
+  })
+}
+
+test "the server agrees with a plain model, with a power failure after each run" (
+  runs: List<List<Step>>,
+) {
+  with_server(() => {
+    var model = Model.new()
+    for number, steps in runs {
+      for step in steps {
+        expect send("client-{number}", step.line()) == model.reply(step)
+      }
+
+      power_loss()
+      start([])
+    }
   })
 }

@@ -1,0 +1,126 @@
+// A slow and plain acceptor, written from README.md, that shares no code with the real one. It
+// keeps a promise for each slot, and never removes anything.
+
+// Requests name only the first few slots, so the model's last slot stands for all the later ones.
+const slot_count = 6
+
+pub type FewSlots = Int where 0 <= it < slot_count - 1
+pub type FewBallots = Int where 0 <= it <= 5
+pub type Color = red | blue
+
+pub type Step =
+  | prepare(FewBallots, FewSlots)
+  | prepare_from(FewBallots, FewSlots)
+  | accept(FewBallots, FewSlots, Color)
+  | learn(FewSlots, Color)
+  | list(FewSlots, FewSlots)
+  | holes(FewSlots)
+  | trim(FewSlots)
+  | status
+
+pub fn Step.line(self) -> Text {
+  match self {
+    :prepare(ballot, slot) => "PREPARE {ballot} {slot}"
+    :prepare_from(ballot, first) => "PREPARE-FROM {ballot} {first}"
+    :accept(ballot, slot, color) => "ACCEPT {ballot} {slot} {color.name}"
+    :learn(slot, color) => "LEARN {slot} {color.name}"
+    :list(one, other) => "READ {min(one, other)} {max(one, other)}"
+    :holes(first) => "HOLES {first}"
+    :trim(end) => "TRIM {end}"
+    :status => "STATUS"
+  }
+}
+
+data Cell { promised: Int = 0, vote: (Int, Color)? = none, decision: Color? = none }
+
+pub type Model { cells: List<Cell>, first_kept: Int }
+
+pub fn Model.new() -> Model {
+  Model { cells: List.filled(slot_count, Cell {}), first_kept: 0 }
+}
+
+pub fn Model.reply(edit self, step: Step) -> Text {
+  if lowest_slot(step) is some(slot) and slot < @first_kept {
+    return "REFUSED trimmed {@first_kept}"
+  }
+
+  match step {
+    :prepare(ballot, slot) => @promise(ballot, slot, slot, "PROMISED {ballot} {slot}")
+    :prepare_from(ballot, first) =>
+      @promise(ballot, first, slot_count - 1, "PROMISED-FROM {ballot} {first}")
+    :accept(ballot, slot, color) => @accept(ballot, slot, color)
+    :learn(slot, color) => {
+      if (@cells[slot].decision else color) != color { return "REFUSED decided" }
+      @cells[slot].decision = color
+      "LEARNED {slot}"
+    }
+    :list(one, other) => "{@report(min(one, other), max(one, other))}END"
+    :holes(first) => @holes(first)
+    :trim(end) => {
+      if @first_undecided() < end { return "REFUSED undecided {@first_undecided()}" }
+      @first_kept = max(@first_kept, end)
+      "TRIMMED {end}"
+    }
+    :status => "STATUS {@first_kept} {@first_undecided()}"
+  }
+}
+
+fn lowest_slot(step: Step) -> Int? {
+  match step {
+    :prepare(_, slot)
+      | :prepare_from(_, slot)
+      | :accept(_, slot, _)
+      | :learn(slot, _)
+      | :holes(slot) => slot
+    :list(one, other) => min(one, other)
+    :trim(_) | :status => none
+  }
+}
+
+fn Model.promise(edit self, ballot: Int, first: Int, last: Int, last_line: Str) -> Text {
+  highest = @cells[first..last + 1].map(cell => cell.promised).max() else panic("no slots")
+  if ballot < highest { return "REFUSED stale {highest}" }
+  for slot in first..=last { @cells[slot].promised = ballot }
+  "{@report(first, last)}{last_line}"
+}
+
+fn Model.accept(edit self, ballot: Int, slot: Int, color: Color) -> Text {
+  edit cell = @cells[slot]
+  if ballot < cell.promised { return "REFUSED stale {cell.promised}" }
+  if (cell.decision else color) != color { return "REFUSED decided" }
+  if cell.vote is some((earlier, other)) and earlier == ballot and other != color {
+    return "REFUSED conflict"
+  }
+
+  cell.promised = ballot
+  cell.vote = (ballot, color)
+  "ACCEPTED {ballot} {slot}"
+}
+
+fn Model.report(self, first: Int, last: Int) -> Text {
+  var lines = ""
+  for slot in first..=last {
+    if @cells[slot].vote is some((ballot, color)) { lines += "VOTE {slot} {ballot} {color.name}\n" }
+    if @cells[slot].decision is some(color) { lines += "DECIDED {slot} {color.name}\n" }
+  }
+
+  lines
+}
+
+fn Model.first_undecided(self) -> Int {
+  @cells.find_where(cell => cell.decision is none) else panic("the last slot is never decided")
+}
+
+fn Model.holes(self, first: Int) -> Text {
+  var lines = "", run = 0
+  for slot in first..slot_count {
+    if @cells[slot].decision is none {
+      run += 1
+    } else if run > 0 {
+      lines += "HOLE {slot - run} {slot - 1}\n"
+      run = 0
+    }
+  }
+
+  "{lines}UNDECIDED-FROM {slot_count - run}"
+}
