@@ -1,4 +1,5 @@
 // These tests run the real main on a simulated network, disk and clock.
+import random
 import tasks
 import server/scenarios {
   checkpoint, power_loss, send_sigterm, set_disk_fault, start, wait, write_bytes,
@@ -307,14 +308,25 @@ test "the server agrees with a plain model, with a power failure after each run"
   runs: List<List<Step>>,
 ) {
   with_server(() => {
-    var model = Model.new()
+    var plain = Model.new()
     for number, steps in runs {
       for step in steps {
-        expect send("client-{number}", step.line()) == model.reply(step)
+        expect send("client-{number}", step.line()) == plain.reply(step)
       }
 
       power_loss()
       start([])
+    }
+  })
+}
+
+// A generated list is seldom long enough to decide some slots, trim them and then go on.
+test "the server agrees with the model over a long run" (seed: u64) {
+  with_server(() => {
+    var rng = random.new(seed), plain = Model.new()
+    for _ in 0..80 {
+      step = model.random_step(edit rng)
+      expect send("client", step.line()) == plain.reply(step)
     }
   })
 }

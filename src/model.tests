@@ -1,5 +1,6 @@
 // A slow and plain acceptor, written from README.md, that shares no code with the real one. It
 // keeps a promise for each slot, and never removes anything.
+import random
 
 // Requests name only the first few slots, so the model's last slot stands for all the later ones.
 const slot_count = 6
@@ -17,6 +18,22 @@ pub type Step =
   | holes(FewSlots)
   | trim(FewSlots)
   | status
+
+pub fn random_step(edit rng: random.Rng) -> Step {
+  ballot: FewBallots = rng.below(6)
+  slot: FewSlots = rng.below(slot_count - 1)
+  color: Color = if rng.below(2) == 0 { :red } else { :blue }
+  match rng.below(10) {
+    0 => :prepare(ballot, slot)
+    1 => :prepare_from(ballot, slot)
+    2 | 3 => :accept(ballot, slot, color)
+    4 | 5 => :learn(slot, color)
+    6 => :list(slot, rng.below(slot_count - 1))
+    7 => :holes(slot)
+    8 => :trim(slot)
+    else => :status
+  }
+}
 
 pub fn Step.line(self) -> Text {
   match self {
