@@ -2,7 +2,9 @@
 // from a request or from the disk.
 
 pub const max_slot = 999_999_999_999_999_999
-pub const max_value_size = 1 << 20
+
+// An entry holds two, and the store is slow with rows over 1 MB.
+pub const max_value_size = 256 << 10
 
 pub type Slot = Int where 0 <= it <= max_slot
 pub type Boundary = Int where 0 <= it <= max_slot + 1  // a slot, or the end of the whole log

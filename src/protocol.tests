@@ -16,11 +16,11 @@ test "a request has just its own words" {
     is none
 }
 
-test "a value is one word of printable ASCII, up to a mebibyte long" {
+test "a value is one word of printable ASCII, up to 256 KiB long" {
   expect parse("ACCEPT 7 0 x=1") == :accept(7, 0, "x=1")
   expect parse("ACCEPT 7 0 {each("", "a b", "a\tb", "a\r", "é")}") is none
 
-  largest = "x".repeat(1 << 20)
+  largest = "x".repeat(262_144)
   longest_line = "ACCEPT {Int.max_value()} {paxos.max_slot} {largest}"
   expect parse(longest_line) is not none and longest_line.size <= max_line_size
   expect parse("ACCEPT 7 0 {largest}x") is none

@@ -2,14 +2,18 @@
 // only what's on disk.
 import error
 import net
+import server/config
 import server/listener
 import server/rules
 import ./paxos { Hole, Refusal, Slot }
 import ./protocol { Request }
-import ./state { database, Entries }
+import ./state { database, Entries, State }
 
-const batch_size = 64 << 10    // A long reply is sent in pieces of about this many bytes.
-const slots_per_trim = 10_000  // A long trim is made in steps, since other writers wait for each.
+const batch_size = 64 << 10   // A long reply is sent in pieces of about this many bytes.
+const slots_per_trim = 5_000  // A long trim is made in steps, since other writers wait for each.
+
+// Enough for a vote and a decision, and for the copies that are made while they're saved.
+const room_for_oldest_slot = 8 * paxos.max_value_size
 
 pub const options: listener.Options = listener.Options {
   idle_timeout: 10m,
@@ -37,20 +41,20 @@ pub fn handle_connection(edit connection: listener.Connection) {
 fn answer(edit connection: listener.Connection, request: Request) {
   match request {
     :prepare(ballot, slot) => {
-      entry = database.change(rules.no_caller(), (state, _) => state.prepare(ballot, slot))
+      entry = change_at(slot, state => state.prepare(ballot, slot))
       connection.send("{protocol.entry_lines(slot, entry)}PROMISED {ballot} {slot}\n")
     }
     :prepare_from(ballot, first) => {
-      entries = database.change(rules.no_caller(), (state, _) => state.prepare_from(ballot, first))
+      entries = change_at(first, state => state.prepare_from(ballot, first))
       send_entries(edit connection, entries, first, paxos.max_slot)
       connection.send("PROMISED-FROM {ballot} {first}\n")
     }
     :accept(ballot, slot, value) => {
-      database.change(rules.no_caller(), (state, _) => state.accept(ballot, slot, value))
+      change_at(slot, state => state.accept(ballot, slot, value))
       connection.send("ACCEPTED {ballot} {slot}\n")
     }
     :learn(slot, value) => {
-      database.change(rules.no_caller(), (state, _) => state.learn(slot, value))
+      change_at(slot, state => state.learn(slot, value))
       connection.send("LEARNED {slot}\n")
     }
     :list(first, last) => {
@@ -63,10 +67,7 @@ fn answer(edit connection: listener.Connection, request: Request) {
       connection.send("UNDECIDED-FROM {undecided.tail}\n")
     }
     :trim(end) => {
-      while not database.change(
-        rules.no_caller(),
-        (state, _) => state.trim_toward(end, slots_per_trim),
-      ) {}
+      while not trim_one_step(end) {}
       connection.send("TRIMMED {end}\n")
     }
     :status => {
@@ -74,6 +75,30 @@ fn answer(edit connection: listener.Connection, request: Request) {
       connection.send("STATUS {saved.first_kept} {saved.first_undecided}\n")
     }
   }
+}
+
+// Runs `apply` as one change, and waits until it's on disk. Later slots run out of room before the
+// oldest one does, or else a hole there would block the trim that makes more.
+fn change_at<T: Copy + Owned>(
+  slot: Slot,
+  apply: pure fn(edit State) -> T fails Refusal uses nothing,
+) -> T {
+  if slot > database.state().first_kept and not config.has_memory_for_growth(room_for_oldest_slot) {
+    fail error.new(507, "memory is full, except for the oldest slot")
+  }
+
+  database.change(rules.no_caller(), (state, tx) => {
+    if slot == state.first_kept { tx.allow_when_full() }
+    apply(edit state)
+  })
+}
+
+// Returns true once every slot before `end` is trimmed.
+fn trim_one_step(end: Slot) -> Bool {
+  database.change(rules.no_caller(), (state, tx) => {
+    tx.allow_when_full()
+    state.trim_toward(end, slots_per_trim)
+  })
 }
 
 fn send_entries(edit connection: listener.Connection, entries: Entries, first: Slot, last: Slot) {

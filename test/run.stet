@@ -1,0 +1,90 @@
+// Checks the built server, for what a simulation can't show: real sockets, memory and sizes.
+//
+// It runs in an empty folder, with the program's path in PROGRAM and a free port in PORT.
+import exec
+import net
+import settings
+import server/listener
+
+const max_value_size = 262_144
+
+fn port() -> net.Port { settings.port("PORT") else panic("PORT isn't set") }
+
+// Starts the server with little memory, and doesn't wait until it's ready.
+fn launch(folder: Str) -> exec.Child {
+  program = Env.get("PROGRAM") else panic("PROGRAM isn't set")
+  command = exec.any_program(program, ["--listen", "127.0.0.1:{port()}", "--data", folder])
+  memory = exec.EnvVar { name: "STET_MEMORY", value: "64M" }
+  :started(server) = exec.start(command, exec.Start {
+    output: :pipe,
+    error: :inherit,
+    settings: [memory],
+  }) else panic("the server didn't start")
+
+  server
+}
+
+fn start_server(folder: Str) -> exec.Child {
+  server = launch(folder)
+  if Exec.stream(server, :output)?.next() is none { panic("the server didn't start") }
+  server
+}
+
+fn stop_server(server: exec.Child) {
+  if exec.stop(server, :term, 10s) is not :exited(0) { panic("the server didn't stop cleanly") }
+}
+
+fn with_client(work: fn(edit listener.Connection) fails listener.EndReason) {
+  socket = net.connect("127.0.0.1", port())
+  var client = listener.wrap_outgoing(socket.id(), 60s)
+  work(edit client)
+}
+
+fn receive(edit client: listener.Connection) -> Text {
+  client.read_line(max_value_size + 64).utf8_lossy()
+}
+
+fn expect_lines(edit client: listener.Connection, lines: [Text]) {
+  for expected in lines {
+    line = receive(edit client)
+    if line != expected {
+      panic("expected {expected.first_bytes(50)}, got {line.first_bytes(50)}")
+    }
+  }
+}
+
+fn expect_reply(edit client: listener.Connection, request: Str, lines: [Text]) {
+  client.send("{request}\n")
+  expect_lines(edit client, lines)
+}
+
+// Fills the memory with the largest values, behind a hole in the oldest slot.
+fn check_a_full_server_can_make_room() {
+  server = start_server("full")
+  value = "x".repeat(max_value_size)
+  with_client(client => {
+    var end = 1
+    loop {
+      client.send("LEARN {end} {value}\n")
+      reply = receive(edit client)
+      if reply == "ERROR full" { break }
+      if reply != "LEARNED {end}" { panic("LEARN {end} got {reply}") }
+      end += 1
+    }
+
+    if end < 100 { panic("only {end} values fit") }
+    client.send("PREPARE-FROM 1 0\n")
+    for slot in 1..end { expect_lines(edit client, ["DECIDED {slot} {value}"]) }
+    expect_lines(edit client, ["PROMISED-FROM 1 0"])
+    expect_reply(edit client, "ACCEPT 1 0 {value}", ["ACCEPTED 1 0"])
+    expect_reply(edit client, "LEARN 0 {value}", ["LEARNED 0"])
+    expect_reply(edit client, "TRIM {end}", ["TRIMMED {end}"])
+    for slot in end..end + 10 {
+      expect_reply(edit client, "LEARN {slot} {value}", ["LEARNED {slot}"])
+    }
+  })
+
+  stop_server(server)
+}
+
+fn main() { check_a_full_server_can_make_room() }
