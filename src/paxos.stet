@@ -21,7 +21,7 @@ pub data Entry {
   promised: Ballot = 0,  // No ballot is lower than 0, so that stands for no promise.
   vote: Vote? = none,    // the latest one
   decision: Value? = none,
-}
+} where (vote?.ballot else 0) <= promised
 
 pub fn Entry.is_decided_against(self, value: Value) -> Bool {
   @decision is some(decision) and decision != value

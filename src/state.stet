@@ -2,6 +2,7 @@
 import server/saved_state
 import server/store
 import ./paxos { Ballot, Boundary, Entry, Hole, Refusal, Slot, Undecided, Value, Vote }
+import ./safety { is_safe_change, is_valid }
 
 pub type Entries = store.Table<Slot, Entry>
 
@@ -24,7 +25,10 @@ pub const database = saved_state.Database<State>.new()
 pub fn State.new() -> State { State {} }
 
 pub State is saved_state.Stored {
-  fn rules(_before: State, _after: State, edit _tx: saved_state.Tx) {}
+  // This has to be proved of every change that the server can make, including any added later.
+  fn rules(before: State, after: State, edit _tx: saved_state.Tx) {
+    proved require if is_valid(before) { is_safe_change(before, after) }
+  }
 }
 
 // ## Reading
@@ -48,8 +52,20 @@ pub fn State.snapshot_from(self, first: Slot) -> Entries fails Refusal {
 // ## Promises
 
 fn State.standing_promise(self, slot: Slot) -> Ballot {
-  nearest = @standing_promises.all().through(slot).reversed().limit(1).values()
-  nearest.first() else 0
+  // This is the highest of the standing promises that cover the slot.
+  claim if safety.standing_promises_rise(self) {
+    safety.standing_promises_allow(self, slot, result)
+  }
+
+  claim result == 0 or any first: Slot { first <= slot and @standing_promises.row(first) == result }
+
+  nearest = @standing_promises.all().through(slot).reversed().limit(1).keys()
+  first = nearest.first() else return 0
+  prove every other: Slot {
+    if other <= slot and @standing_promises.row(other) is not none { other <= first }
+  }
+
+  @standing_promises.get(first) else panic("the walk found this row")
 }
 
 // Returns the slot's entry, unless the slot has been promised to a higher ballot.
@@ -61,14 +77,35 @@ fn State.entry_open_to(self, ballot: Ballot, slot: Slot) -> Entry fails Refusal 
 }
 
 fn State.highest_promise_from(self, first: Slot) -> Ballot {
-  var highest = @standing_promise(paxos.max_slot)
-  for row in @entries.all().from(first) { highest = max(highest, row.value().promised) }
+  claim if is_valid(self) {
+    every slot: Slot {
+      if slot >= first { safety.is_open(self, slot, result) }
+    }
+  }
+
+  standing = @standing_promise(paxos.max_slot)
+  var highest = standing
+  for row in @entries.all().from(first) {
+    invariant highest >= standing
+    invariant every slot: Slot {
+      if slot >= first
+          and @entries.row(slot) is some(entry)
+          and _rest.rows_left().get(slot) is none {
+        entry.promised <= highest
+      }
+    }
+
+    highest = max(highest, row.value().promised)
+  }
+
   highest
 }
 
 // Promises to accept no lower ballot in this slot, and returns the slot's entry. The same ballot
 // may ask again, since its reply may have been lost.
 pub fn State.prepare(edit self, ballot: Ballot, slot: Slot) -> Entry fails Refusal {
+  claim if is_valid(old self) { is_safe_change(old self, self) }
+
   var entry = @entry_open_to(ballot, slot)
   entry.promised = ballot
   @entries.put(slot, entry)
@@ -77,6 +114,8 @@ pub fn State.prepare(edit self, ballot: Ballot, slot: Slot) -> Entry fails Refus
 
 // Makes that promise for `first` and every later slot. Returns the entries to report.
 pub fn State.prepare_from(edit self, ballot: Ballot, first: Slot) -> Entries fails Refusal {
+  claim if is_valid(old self) { is_safe_change(old self, self) }
+
   entries = @snapshot_from(first)
   promised = @highest_promise_from(first)
   if ballot < promised { fail Refusal.stale(promised) }
@@ -90,6 +129,8 @@ pub fn State.prepare_from(edit self, ballot: Ballot, first: Slot) -> Entries fai
 
 // Votes for a value. That's a promise too, so a late request can't replace a newer vote.
 pub fn State.accept(edit self, ballot: Ballot, slot: Slot, value: Value) fails Refusal {
+  claim if is_valid(old self) { is_safe_change(old self, self) }
+
   entry = @entry_open_to(ballot, slot)
   if entry.is_decided_against(value) { fail Refusal.decided }
   if entry.vote is some(vote) and vote.ballot == ballot and vote.value != value {
@@ -103,6 +144,8 @@ pub fn State.accept(edit self, ballot: Ballot, slot: Slot, value: Value) fails R
 
 // Records what a majority chose. This acceptor needn't have voted for it, and can't check it.
 pub fn State.learn(edit self, slot: Slot, value: Value) fails Refusal {
+  claim if is_valid(old self) { is_safe_change(old self, self) }
+
   entry = @entry(slot)
   if entry.is_decided_against(value) { fail Refusal.decided }
 
@@ -133,6 +176,8 @@ pub fn State.undecided_from(self, first: Slot) -> Undecided fails Refusal {
 
 // Trims the slots before `end`, but no more than `max_slots` of them. Returns true if that was all.
 pub fn State.trim_toward(edit self, end: Slot, max_slots: Size) -> Bool fails Refusal {
+  claim if is_valid(old self) { is_safe_change(old self, self) }
+
   if end > @first_undecided { fail Refusal.undecided(@first_undecided) }
   if end <= @first_kept { return true }
 

@@ -1,0 +1,88 @@
+// What every change to the acceptor has to preserve, in terms of the stored rows alone. Only claims
+// use these, and they call none of the code that they judge.
+import ./paxos { Ballot, Slot, Value, Vote }
+import ./state { State }
+
+pub spec fn vote_in(state: State, slot: Slot) -> Vote? { state.entries.row(slot)?.vote }
+pub spec fn decision_in(state: State, slot: Slot) -> Value? { state.entries.row(slot)?.decision }
+
+// Whether no promise that covers the slot is higher than this ballot.
+pub spec fn is_open(state: State, slot: Slot, ballot: Ballot) -> Bool {
+  (state.entries.row(slot)?.promised else 0) <= ballot
+    and standing_promises_allow(state, slot, ballot)
+}
+
+pub spec fn standing_promises_allow(state: State, slot: Slot, ballot: Ballot) -> Bool {
+  every first: Slot {
+    if first <= slot and state.standing_promises.row(first) is some(promised) { promised <= ballot }
+  }
+}
+
+// ## Valid states
+
+pub spec fn is_valid(state: State) -> Bool {
+  standing_promises_rise(state) and boundaries_are_right(state)
+}
+
+pub spec fn standing_promises_rise(state: State) -> Bool {
+  every slot: Slot {
+    if state.standing_promises.row(slot) is some(ballot) {
+      standing_promises_allow(state, slot, ballot)
+    }
+  }
+}
+
+pub spec fn boundaries_are_right(state: State) -> Bool {
+  state.first_kept <= state.first_undecided and every slot: Slot {
+    if slot < state.first_kept {
+      state.entries.row(slot) is none
+    } else if slot <= state.first_undecided {
+      (decision_in(state, slot) is none) == (slot == state.first_undecided)
+    }
+  }
+}
+
+pub proof fn a_new_state_is_valid() { claim is_valid(State.new()) }
+
+// ## Safe changes
+
+// A ballot that's shut out of a slot stays shut out, for as long as the slot is kept.
+pub spec fn keeps_promises(before: State, after: State) -> Bool {
+  every slot: Slot, ballot: Ballot {
+    if slot >= after.first_kept and is_open(after, slot, ballot) { is_open(before, slot, ballot) }
+  }
+}
+
+// A vote only gives way to one with a higher ballot, which no promise shuts out.
+pub spec fn keeps_votes(before: State, after: State) -> Bool {
+  every slot: Slot {
+    if slot >= after.first_kept and vote_in(after, slot) != vote_in(before, slot) {
+      vote_in(after, slot) is some(vote)
+        and is_open(before, slot, vote.ballot)
+        and if vote_in(before, slot) is some(earlier) { earlier.ballot < vote.ballot }
+    }
+  }
+}
+
+pub spec fn keeps_decisions(before: State, after: State) -> Bool {
+  every slot: Slot {
+    if slot >= after.first_kept and decision_in(before, slot) is some(value) {
+      decision_in(after, slot) == value
+    }
+  }
+}
+
+// Only decided slots are trimmed, and they never come back.
+pub spec fn trims_only_decided(before: State, after: State) -> Bool {
+  before.first_kept <= after.first_kept and every slot: Slot {
+    if before.first_kept <= slot < after.first_kept { decision_in(before, slot) is not none }
+  }
+}
+
+pub spec fn is_safe_change(before: State, after: State) -> Bool {
+  is_valid(after)
+    and keeps_promises(before, after)
+    and keeps_votes(before, after)
+    and keeps_decisions(before, after)
+    and trims_only_decided(before, after)
+}
