@@ -1,6 +1,6 @@
 // What every change to the acceptor has to preserve, in terms of the stored rows alone. Only claims
 // use these, and they call none of the code that they judge.
-import ./paxos { Ballot, Slot, Value, Vote }
+import ./paxos { Ballot, Hole, Slot, Value, Vote }
 import ./state { State }
 
 pub spec fn vote_in(state: State, slot: Slot) -> Vote? { state.entries.row(slot)?.vote }
@@ -16,6 +16,17 @@ pub spec fn standing_promises_allow(state: State, slot: Slot, ballot: Ballot) ->
   every first: Slot {
     if first <= slot and state.standing_promises.row(first) is some(promised) { promised <= ballot }
   }
+}
+
+// Whether every lower ballot is shut out of the slot.
+pub spec fn is_promised(state: State, slot: Slot, ballot: Ballot) -> Bool {
+  every lower: Ballot {
+    if lower < ballot { not is_open(state, slot, lower) }
+  }
+}
+
+pub spec fn is_in_a_hole(holes: [Hole], slot: Slot) -> Bool {
+  any hole in holes { hole.first <= slot <= hole.last }
 }
 
 // ## Valid states

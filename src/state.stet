@@ -2,7 +2,7 @@
 import server/saved_state
 import server/store
 import ./paxos { Ballot, Boundary, Entry, Hole, Refusal, Slot, Undecided, Value, Vote }
-import ./safety { is_safe_change, is_valid }
+import ./safety { decision_in, is_open, is_promised, is_safe_change, is_valid, vote_in }
 
 pub type Entries = store.Table<Slot, Entry>
 
@@ -45,6 +45,9 @@ fn State.entry(self, slot: Slot) -> Entry fails Refusal {
 // Returns the entries for a report that begins at `first`. That copies no rows, and later changes
 // don't show in it, so a long report can be sent while they go on.
 pub fn State.snapshot_from(self, first: Slot) -> Entries fails Refusal {
+  claim (fails :trimmed(_)) == (first < @first_kept)
+  claim if first >= @first_kept { succeeds and identical(result, @entries) }
+
   @check_kept(first)
   copy @entries
 }
@@ -79,14 +82,19 @@ fn State.entry_open_to(self, ballot: Ballot, slot: Slot) -> Entry fails Refusal 
 fn State.highest_promise_from(self, first: Slot) -> Ballot {
   claim if is_valid(self) {
     every slot: Slot {
-      if slot >= first { safety.is_open(self, slot, result) }
+      if slot >= first { is_open(self, slot, result) }
     }
   }
+
+  // No lower ballot would do.
+  claim result == 0 or any slot: Slot { slot >= first and is_promised(self, slot, result) }
 
   standing = @standing_promise(paxos.max_slot)
   var highest = standing
   for row in @entries.all().from(first) {
     invariant highest >= standing
+    invariant highest == standing
+      or any slot: Slot { slot >= first and @entries.row(slot)?.promised == highest }
     invariant every slot: Slot {
       if slot >= first
           and @entries.row(slot) is some(entry)
@@ -104,6 +112,18 @@ fn State.highest_promise_from(self, first: Slot) -> Ballot {
 // Promises to accept no lower ballot in this slot, and returns the slot's entry. The same ballot
 // may ask again, since its reply may have been lost.
 pub fn State.prepare(edit self, ballot: Ballot, slot: Slot) -> Entry fails Refusal {
+  claim (fails :trimmed(_)) == (slot < old @first_kept)
+  claim if is_valid(old self) {
+    succeeds == (slot >= old @first_kept and is_open(old self, slot, ballot))
+  }
+
+  claim if succeeds {
+    is_promised(self, slot, ballot)
+      and result.vote == vote_in(old self, slot)
+      and result.decision == decision_in(old self, slot)
+  }
+
+  claim if fails { identical(self, old self) }
   claim if is_valid(old self) { is_safe_change(old self, self) }
 
   var entry = @entry_open_to(ballot, slot)
@@ -114,6 +134,23 @@ pub fn State.prepare(edit self, ballot: Ballot, slot: Slot) -> Entry fails Refus
 
 // Makes that promise for `first` and every later slot. Returns the entries to report.
 pub fn State.prepare_from(edit self, ballot: Ballot, first: Slot) -> Entries fails Refusal {
+  claim (fails :trimmed(_)) == (first < old @first_kept)
+  claim if is_valid(old self) {
+    succeeds
+      == (first >= old @first_kept and every slot: Slot {
+        if slot >= first { is_open(old self, slot, ballot) }
+      })
+  }
+
+  claim if succeeds {
+    every slot: Slot {
+      if slot >= first {
+        is_promised(self, slot, ballot) and result.row(slot) == (old @entries).row(slot)
+      }
+    }
+  }
+
+  claim if fails { identical(self, old self) }
   claim if is_valid(old self) { is_safe_change(old self, self) }
 
   entries = @snapshot_from(first)
@@ -129,6 +166,22 @@ pub fn State.prepare_from(edit self, ballot: Ballot, first: Slot) -> Entries fai
 
 // Votes for a value. That's a promise too, so a late request can't replace a newer vote.
 pub fn State.accept(edit self, ballot: Ballot, slot: Slot, value: Value) fails Refusal {
+  claim (fails :trimmed(_)) == (slot < old @first_kept)
+  claim if is_valid(old self) {
+    succeeds
+      == (slot >= old @first_kept
+        and is_open(old self, slot, ballot)
+        and (decision_in(old self, slot) else value) == value
+        and if vote_in(old self, slot) is some(vote) and vote.ballot == ballot {
+          vote.value == value
+        })
+  }
+
+  claim if succeeds {
+    vote_in(self, slot) == Vote { ballot, value } and is_promised(self, slot, ballot)
+  }
+
+  claim if fails { identical(self, old self) }
   claim if is_valid(old self) { is_safe_change(old self, self) }
 
   entry = @entry_open_to(ballot, slot)
@@ -144,6 +197,10 @@ pub fn State.accept(edit self, ballot: Ballot, slot: Slot, value: Value) fails R
 
 // Records what a majority chose. This acceptor needn't have voted for it, and can't check it.
 pub fn State.learn(edit self, slot: Slot, value: Value) fails Refusal {
+  claim (fails :trimmed(_)) == (slot < old @first_kept)
+  claim succeeds == (slot >= old @first_kept and (decision_in(old self, slot) else value) == value)
+  claim if succeeds { decision_in(self, slot) == value }
+  claim if fails { identical(self, old self) }
   claim if is_valid(old self) { is_safe_change(old self, self) }
 
   entry = @entry(slot)
@@ -159,10 +216,37 @@ fn State.is_decided(self, at: Boundary) -> Bool {
 }
 
 pub fn State.undecided_from(self, first: Slot) -> Undecided fails Refusal {
+  claim (fails :trimmed(_)) == (first < @first_kept)
+  claim succeeds == (first >= @first_kept)
+  claim if succeeds and is_valid(self) {
+    every slot: Slot {
+      (slot >= result.tail or safety.is_in_a_hole(result.holes, slot))
+        == (slot >= first and decision_in(self, slot) is none)
+    }
+  }
+
   @check_kept(first)
   var holes = List<Hole>()
   var next: Boundary = max(first, @first_undecided)
   for row in @entries.all().from(next) {
+    invariant next >= first
+    invariant if is_valid(self) {
+      every slot: Slot {
+        safety.is_in_a_hole(holes, slot)
+          == (first <= slot < next and decision_in(self, slot) is none)
+      }
+    }
+
+    invariant every slot: Slot {
+      if slot >= next and decision_in(self, slot) is not none {
+        _rest.rows_left().get(slot) is not none
+      }
+    }
+
+    invariant every slot: Slot {
+      if _rest.rows_left().get(slot) is not none { slot >= next }
+    }
+
     if row.value().decision is none { continue }
     slot = row.key()
     if next < slot { holes.push(Hole { first: next, last: slot - 1 }) }
@@ -176,6 +260,13 @@ pub fn State.undecided_from(self, first: Slot) -> Undecided fails Refusal {
 
 // Trims the slots before `end`, but no more than `max_slots` of them. Returns true if that was all.
 pub fn State.trim_toward(edit self, end: Slot, max_slots: Size) -> Bool fails Refusal {
+  claim succeeds == (end <= old @first_undecided)
+  claim if succeeds {
+    @first_kept == max(old @first_kept, min(end, old @first_kept + max_slots))
+      and result == (@first_kept >= end)
+  }
+
+  claim if fails { identical(self, old self) }
   claim if is_valid(old self) { is_safe_change(old self, self) }
 
   if end > @first_undecided { fail Refusal.undecided(@first_undecided) }
