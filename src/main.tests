@@ -2,15 +2,15 @@
 import random
 import tasks
 import server/scenarios {
-  checkpoint, power_loss, send_sigterm, set_disk_fault, start, wait, write_bytes,
+  checkpoint, close, power_loss, send_sigterm, set_disk_fault, start, wait, write_bytes,
 }
 import ./model { Model, Step }
 
 with scenarios
 
-fn with_server(scenario: fn()) {
-  scenarios.run(main, settings: ["--listen", "127.0.0.1:8090", "--data", "data"], scenario)
-}
+const flags: [Str] = ["--listen", "127.0.0.1:8090", "--data", "data"]
+
+fn with_server(scenario: fn()) { scenarios.run(main, settings: flags, scenario) }
 
 // Sends a request on the named connection, which stays open. Returns the reply, which is empty if
 // there wasn't one.
@@ -229,6 +229,27 @@ test "a repeated request isn't confirmed while the first is still on its way to 
   })
 }
 
+// The second trim has nothing left to write, so it has to wait for the first one's sync.
+test "a repeated trim isn't confirmed while the first is still on its way to the disk" {
+  with_server(() => {
+    expect send("ann", "LEARN 0 red") == "LEARNED 0"
+    set_disk_fault(:slow(2s))
+    expect write_bytes("ann", "TRIM 1\n", 100ms).bytes() == ""
+    expect write_bytes("bo", "TRIM 1\n", 1s).bytes() == ""
+    expect send("cy", "STATUS") == "STATUS 0 1"
+
+    wait(10s)
+    expect write_bytes(each("ann", "bo"), "", 1s).bytes() == "TRIMMED 1\n"
+  })
+}
+
+test "a promise whose sync fails isn't confirmed" {
+  with_server(() => {
+    set_disk_fault(:error)
+    expect send("ann", "PREPARE 1 0") == "ERROR storage"
+  })
+}
+
 test "a vote that can't be saved isn't confirmed or reported" {
   with_server(() => {
     set_disk_fault(:full)
@@ -291,6 +312,25 @@ test "a line that isn't a request closes the connection, and the lines after it 
     expect reply.bytes() == "ERROR syntax\n"
     expect reply.is_closed()
     expect send("ann", "PREPARE 1 0") == "PROMISED 1 0"
+  })
+}
+
+test "a line that's too long is a syntax error, and half a line is never run" {
+  with_server(() => {
+    reply = write_bytes("ann", "ACCEPT 1 0 {"x".repeat(300_000)}\n", 1s)
+    expect reply.bytes() == "ERROR syntax\n" and reply.is_closed()
+
+    expect write_bytes("bo", "ACCEPT 1 0 gre", 1s).bytes() == ""
+    close("bo")
+    expect send("cy", "READ 0 0") == "END"
+  })
+}
+
+test "with DATA_THERE=1, an acceptor that has lost its data doesn't start afresh" {
+  scenarios.run(main, autostart: false, settings: flags, () => {
+    since = checkpoint()
+    start(["DATA_THERE=1"])
+    expect since.exit_codes() == [2]
   })
 }
 

@@ -4,9 +4,11 @@
 import exec
 import net
 import settings
+import tasks
 import server/listener
 
 const max_value_size = 262_144
+const client_count = 100
 
 fn port() -> net.Port { settings.port("PORT") else panic("PORT isn't set") }
 
@@ -87,4 +89,51 @@ fn check_a_full_server_can_make_room() {
   stop_server(server)
 }
 
-fn main() { check_a_full_server_can_make_room() }
+// Many clients decide every second slot of `0..end`, beginning with `first`.
+fn learn_every_second_slot(first: Int, end: Int) {
+  _ = tasks.map_index(client_count, number => with_client(client => {
+    for slot in first + 2 * number..end by 2 * client_count {
+      expect_reply(edit client, "LEARN {slot} v{slot}", ["LEARNED {slot}"])
+    }
+  }))
+}
+
+// The log is long enough that each listing is sent in several pieces, and the trim takes steps.
+fn check_a_long_log_survives_a_kill() {
+  end = 30_000
+  killed = start_server("long")
+  learn_every_second_slot(1, end)
+  with_client(client => expect_reply(edit client, "PREPARE-FROM 7 {end}", [
+    "PROMISED-FROM 7 {end}",
+  ]))
+  if exec.stop(killed, :kill, 10s) is not :killed(_) { panic("the server wasn't killed") }
+
+  server = start_server("long")
+  with_client(client => {
+    expect_reply(edit client, "ACCEPT 6 {end} late", ["REFUSED stale 7"])
+    expect_reply(edit client, "HOLES 0", List.filled_by(end / 2, i => "HOLE {2 * i} {2 * i}"))
+    expect_lines(edit client, ["UNDECIDED-FROM {end}"])
+  })
+
+  learn_every_second_slot(0, end)
+  with_client(client => {
+    expect_reply(edit client, "READ 0 {end}", List.filled_by(end, slot => "DECIDED {slot} v{slot}"))
+    expect_lines(edit client, ["END"])
+    expect_reply(edit client, "TRIM {end}", ["TRIMMED {end}"])
+    expect_reply(edit client, "STATUS", ["STATUS {end} {end}"])
+  })
+
+  stop_server(server)
+}
+
+fn check_two_servers_cannot_share_a_folder() {
+  server = start_server("shared")
+  if Exec.wait(launch("shared")) is not :exited(3) { panic("the second server didn't exit with 3") }
+  stop_server(server)
+}
+
+fn main() {
+  check_a_full_server_can_make_room()
+  check_a_long_log_survives_a_kill()
+  check_two_servers_cannot_share_a_folder()
+}
