@@ -19,6 +19,7 @@ pub const options: listener.Options = listener.Options {
   idle_timeout: 10m,
   request_read_timeout: 60s,
   shutdown_timeout: 4s,
+  memory_per_connection: 4 * paxos.max_value_size,  // a request and its copies, or an entry to send
 }
 
 pub fn handle_connection(edit connection: listener.Connection) {

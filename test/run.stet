@@ -12,11 +12,11 @@ const client_count = 100
 
 fn port() -> net.Port { settings.port("PORT") else panic("PORT isn't set") }
 
-// Starts the server with little memory, and doesn't wait until it's ready.
-fn launch(folder: Str) -> exec.Child {
+// Starts the server, and doesn't wait until it's ready.
+fn launch(folder: Str, limit: Setting = "512M") -> exec.Child {
   program = Env.get("PROGRAM") else panic("PROGRAM isn't set")
   command = exec.any_program(program, ["--listen", "127.0.0.1:{port()}", "--data", folder])
-  memory = exec.EnvVar { name: "STET_MEMORY", value: "64M" }
+  memory = exec.EnvVar { name: "STET_MEMORY", value: limit }
   :started(server) = exec.start(command, exec.Start {
     output: :pipe,
     error: :inherit,
@@ -26,8 +26,8 @@ fn launch(folder: Str) -> exec.Child {
   server
 }
 
-fn start_server(folder: Str) -> exec.Child {
-  server = launch(folder)
+fn start_server(folder: Str, limit: Setting = "512M") -> exec.Child {
+  server = launch(folder, limit)
   if Exec.stream(server, :output)?.next() is none { panic("the server didn't start") }
   server
 }
@@ -62,7 +62,7 @@ fn expect_reply(edit client: listener.Connection, request: Str, lines: [Text]) {
 
 // Fills the memory with the largest values, behind a hole in the oldest slot.
 fn check_a_full_server_can_make_room() {
-  server = start_server("full")
+  server = start_server("full", limit: "64M")
   value = "x".repeat(max_value_size)
   with_client(client => {
     var end = 1
@@ -126,6 +126,24 @@ fn check_a_long_log_survives_a_kill() {
   stop_server(server)
 }
 
+fn check_a_client_that_does_not_fit_is_told_so() {
+  server = start_server("busy", limit: "64M")
+  var sockets = List<net.Conn>()
+  loop {
+    socket = net.connect("127.0.0.1", port())
+    socket.add("STATUS\n".bytes)
+    reply = (socket.next() else []).utf8_lossy()
+    if reply == "ERROR busy\n" { break }
+    if reply != "STATUS 0 0\n" { panic("STATUS got {reply}") }
+    sockets.push(socket)
+    if sockets.size > 64 {
+      panic("there are more connections than could each send a large value")
+    }
+  }
+
+  stop_server(server)
+}
+
 fn check_two_servers_cannot_share_a_folder() {
   server = start_server("shared")
   if Exec.wait(launch("shared")) is not :exited(3) { panic("the second server didn't exit with 3") }
@@ -135,5 +153,6 @@ fn check_two_servers_cannot_share_a_folder() {
 fn main() {
   check_a_full_server_can_make_room()
   check_a_long_log_survives_a_kill()
+  check_a_client_that_does_not_fit_is_told_so()
   check_two_servers_cannot_share_a_folder()
 }
