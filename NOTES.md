@@ -12,3 +12,10 @@
 5. A decision never changes, and one ballot never gets votes for two values in a slot.
 6. Only decided slots are trimmed.
 7. A new leader is told of every hole, and of no slot that's known to be decided.
+
+## Other rules
+- A change to any slot but the oldest gets `ERROR full` once about 70% of memory is used. The rest is kept so that a hole in the oldest slot can be filled and trimmed. On a full disk, that only works for small values.
+- A long trim is saved in steps of 5,000 slots, so one that isn't confirmed may have got part of the way.
+- A trim of slots that are already trimmed succeeds, and does nothing.
+- A report shows the slots as they were when its request took effect, however slowly it's read.
+- A connection is closed after 10 minutes of silence, or if a request takes over a minute to arrive.
