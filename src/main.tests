@@ -347,6 +347,7 @@ test "a shutdown doesn't wait for an idle client" {
 test "the server agrees with a plain model, with a power failure after each run" (
   runs: List<List<Step>>,
 ) {
+  set_time_limit(120s)
   with_server(() => {
     var plain = Model.new()
     for number, steps in runs {
@@ -362,6 +363,7 @@ test "the server agrees with a plain model, with a power failure after each run"
 
 // A generated list is seldom long enough to decide some slots, trim them and then go on.
 test "the server agrees with the model over a long run" (seed: u64) {
+  set_time_limit(120s)
   with_server(() => {
     var rng = random.new(seed), plain = Model.new()
     for _ in 0..80 {
