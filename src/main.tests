@@ -315,6 +315,20 @@ test "a line that isn't a request closes the connection, and the lines after it 
   })
 }
 
+test "a browser gets a syntax error too, and a request that it carries isn't run" {
+  with_server(() => {
+    opening: List<u8> = each(
+      copy "GET / HTTP/1.1\r\n\r\n".bytes,
+      copy "POST / HTTP/1.1\r\nHost: acceptor\r\n\r\n".bytes,
+      copy "LEARN /0 HTTP/1.1\r\n\r\n".bytes,         // A page can choose its method.
+      [0x16, 3, 1, 2, 0, 1, 0, 1, 0xfc, 3, 3, '\n'],  // the start of a TLS handshake
+    )
+    reply = write_bytes("browser", concat([opening, "PREPARE 9 0\n"]), 1s)
+    expect reply.bytes() == "ERROR syntax\n" and reply.is_closed()
+    expect send("ann", "PREPARE 1 0") == "PROMISED 1 0"
+  })
+}
+
 test "a line that's too long is a syntax error, and half a line is never run" {
   with_server(() => {
     reply = write_bytes("ann", "ACCEPT 1 0 {"x".repeat(300_000)}\n", 1s)

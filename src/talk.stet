@@ -20,9 +20,17 @@ pub const options: listener.Options = listener.Options {
   request_read_timeout: 60s,
   shutdown_timeout: 4s,
   memory_per_connection: 4 * paxos.max_value_size,  // a request and its copies, or an entry to send
+
+  // Without this, a client that speaks HTTP or TLS is dropped with no line. A web page still can't
+  // have a browser run requests here, since the first line that isn't one ends the connection.
+  http: true,
 }
 
 pub fn handle_connection(edit connection: listener.Connection) {
+  claim before answer(_, asked) {
+    last protocol.parse returned some(asked) and protocol.parse never returned none
+  }
+
   loop {
     connection.mark_idle()  // A shutdown doesn't wait for a connection that is between requests.
     line = connection.read_line(protocol.max_line_size)
