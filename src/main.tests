@@ -260,6 +260,34 @@ test "a vote that can't be saved isn't confirmed or reported" {
   })
 }
 
+test "on a full disk, a request that would be refused anyway is told why" {
+  with_server(() => {
+    for slot in 0..2 { expect send("ann", "LEARN {slot} red") == "LEARNED {slot}" }
+    expect send("ann", "TRIM 1") == "TRIMMED 1"
+    expect send("ann", "ACCEPT 5 2 red") == "ACCEPTED 5 2"
+
+    set_disk_fault(:full)
+    expect send("bo", "ACCEPT 6 2 blue") == "ERROR full"
+    expect send("bo", "LEARN 0 red") == "REFUSED trimmed 1"
+    expect send("bo", "ACCEPT 4 2 red") == "REFUSED stale 5"
+    expect send("bo", "LEARN 1 blue") == "REFUSED decided"
+    expect send("bo", "ACCEPT 5 2 blue") == "REFUSED conflict"
+    expect send("bo", "TRIM 3") == "REFUSED undecided 2"
+  })
+}
+
+// A crash could still take that decision back.
+test "a refusal waits for the change that it rests on to reach the disk" {
+  with_server(() => {
+    set_disk_fault(:slow(2s))
+    expect write_bytes("ann", "LEARN 0 red\n", 100ms).bytes() == ""
+    expect write_bytes("bo", "LEARN 0 blue\n", 1s).bytes() == ""
+
+    wait(10s)
+    expect write_bytes("bo", "", 1s).bytes() == "REFUSED decided\n"
+  })
+}
+
 // This runs many times, with a crash, a power loss, a full disk or a failed sync at each write.
 test "whatever fails, a confirmed vote and a confirmed promise are kept" {
   with_server(() => {

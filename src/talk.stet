@@ -93,6 +93,12 @@ fn change_at<T: Copy + Owned>(
   apply: pure fn(edit State) -> T fails Refusal uses nothing,
 ) -> T {
   if slot > database.state().first_kept and not config.has_memory_for_growth(room_for_oldest_slot) {
+    // A refusal comes before a lack of room, so try the request on a copy, which shares its rows.
+    // Trying it in a change would make it wait, and many waiting values would use up the rest.
+    var scratch = copy database.state().value
+
+    // allow(lost-edit): only its refusal is wanted
+    _ = apply(edit scratch)
     fail error.new(507, "memory is full, except for the oldest slot")
   }
 

@@ -9,6 +9,7 @@ import server/listener
 
 const max_value_size = 262_144
 const client_count = 100
+const far_slot = 1_000_000  // beyond those that it takes to fill the memory
 
 fn port() -> net.Port { settings.port("PORT") else panic("PORT isn't set") }
 
@@ -60,25 +61,76 @@ fn expect_reply(edit client: listener.Connection, request: Str, lines: [Text]) {
   expect_lines(edit client, lines)
 }
 
-// Fills the memory with the largest values, behind a hole in the oldest slot.
-fn check_a_full_server_can_make_room() {
-  server = start_server("full", limit: "64M")
-  value = "x".repeat(max_value_size)
-  with_client(client => {
-    var end = 1
-    loop {
+// The memory is full, slot 3 is decided, and `far_slot` has a vote for red in ballot 5.
+fn check_refusals_come_before_full(edit client: listener.Connection) {
+  largest = "y".repeat(max_value_size)
+  for (request, reply) in [
+    ("LEARN 3 y", "REFUSED decided"),
+    ("LEARN 3 {largest}", "REFUSED decided"),
+    ("ACCEPT 9 3 y", "REFUSED decided"),
+    ("PREPARE 4 {far_slot}", "REFUSED stale 5"),
+    ("PREPARE-FROM 4 3", "REFUSED stale 5"),
+    ("ACCEPT 4 {far_slot} blue", "REFUSED stale 5"),
+    ("ACCEPT 5 {far_slot} blue", "REFUSED conflict"),
+    ("TRIM 3", "REFUSED undecided 0"),
+
+    // Nothing else is wrong with these, and the promise and the report that follow show that they
+    // left no trace.
+    ("PREPARE 9 {far_slot}", "ERROR full"),
+    ("PREPARE-FROM 9 3", "ERROR full"),
+    ("ACCEPT 9 {far_slot} blue", "ERROR full"),
+    ("LEARN {far_slot} red", "ERROR full"),
+  ] {
+    expect_reply(edit client, request, [reply])
+  }
+}
+
+// There's no memory to spare for requests that wait with their values, so they mustn't queue up
+// behind the changes to the oldest slot.
+fn check_a_crowd_is_answered_when_full() {
+  largest = "y".repeat(max_value_size)
+  _ = tasks.map_index(28, number => with_client(client => {
+    for _ in 0..40 {
+      if number == 0 { expect_reply(edit client, "PREPARE 5 0", ["PROMISED 5 0"]) }
+      expect_reply(edit client, "LEARN {far_slot} {largest}", ["ERROR full"])
+      expect_reply(edit client, "LEARN 3 {largest}", ["REFUSED decided"])
+    }
+  }))
+}
+
+// Decides the slots from 1 on until there's no room, and returns the first that didn't fit.
+fn fill_memory(value: Str) -> Int {
+  var end = 1
+  with_client(
+    client => loop {
       client.send("LEARN {end} {value}\n")
       reply = receive(edit client)
       if reply == "ERROR full" { break }
       if reply != "LEARNED {end}" { panic("LEARN {end} got {reply}") }
       end += 1
     }
+  )
 
-    if end < 100 { panic("only {end} values fit") }
-    client.send("PREPARE-FROM 1 0\n")
+  if end < 100 { panic("only {end} values fit") }
+  end
+}
+
+// Fills the memory with the largest values, behind a hole in the oldest slot.
+fn check_a_full_server_can_make_room() {
+  server = start_server("full", limit: "64M")
+  value = "x".repeat(max_value_size)
+  with_client(client => expect_reply(edit client, "ACCEPT 5 {far_slot} red", [
+    "ACCEPTED 5 {far_slot}",
+  ]))
+  end = fill_memory(value)
+  with_client(client => check_refusals_come_before_full(edit client))
+  check_a_crowd_is_answered_when_full()
+
+  with_client(client => {
+    client.send("PREPARE-FROM 5 0\n")
     for slot in 1..end { expect_lines(edit client, ["DECIDED {slot} {value}"]) }
-    expect_lines(edit client, ["PROMISED-FROM 1 0"])
-    expect_reply(edit client, "ACCEPT 1 0 {value}", ["ACCEPTED 1 0"])
+    expect_lines(edit client, ["VOTE {far_slot} 5 red", "PROMISED-FROM 5 0"])
+    expect_reply(edit client, "ACCEPT 5 0 {value}", ["ACCEPTED 5 0"])
     expect_reply(edit client, "LEARN 0 {value}", ["LEARNED 0"])
     expect_reply(edit client, "TRIM {end}", ["TRIMMED {end}"])
     for slot in end..end + 10 {
