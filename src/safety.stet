@@ -97,3 +97,56 @@ pub spec fn is_safe_change(before: State, after: State) -> Bool {
     and keeps_decisions(before, after)
     and trims_only_decided(before, after)
 }
+
+// ## Changing nothing else
+// A safe change could still do more than it was asked to. These say what it leaves alone, among the
+// slots that are kept.
+
+pub spec fn same_promises(before: State, after: State) -> Bool {
+  every slot: Slot, ballot: Ballot {
+    if slot >= after.first_kept {
+      is_open(after, slot, ballot) == is_open(before, slot, ballot)
+    }
+  }
+}
+
+// Lower ballots are shut out of the slots from `first` to `last`. No other ballot is, in any slot.
+pub spec fn promises_just(
+  before: State,
+  after: State,
+  promised: Ballot,
+  first: Slot,
+  last: Slot,
+) -> Bool {
+  every slot: Slot, ballot: Ballot {
+    if first <= slot <= last {
+      is_open(after, slot, ballot) == (ballot >= promised)
+    } else {
+      is_open(after, slot, ballot) == is_open(before, slot, ballot)
+    }
+  }
+}
+
+pub spec fn same_votes(before: State, after: State) -> Bool {
+  every slot: Slot {
+    if slot >= after.first_kept { vote_in(after, slot) == vote_in(before, slot) }
+  }
+}
+
+pub spec fn votes_only_in(before: State, after: State, asked: Slot) -> Bool {
+  every slot: Slot {
+    if slot != asked { vote_in(after, slot) == vote_in(before, slot) }
+  }
+}
+
+pub spec fn same_decisions(before: State, after: State) -> Bool {
+  every slot: Slot {
+    if slot >= after.first_kept { decision_in(after, slot) == decision_in(before, slot) }
+  }
+}
+
+pub spec fn decides_only(before: State, after: State, asked: Slot) -> Bool {
+  every slot: Slot {
+    if slot != asked { decision_in(after, slot) == decision_in(before, slot) }
+  }
+}

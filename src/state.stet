@@ -2,7 +2,10 @@
 import server/saved_state
 import server/store
 import ./paxos { Ballot, Boundary, Entry, Hole, Refusal, Slot, Undecided, Value, Vote }
-import ./safety { decision_in, is_open, is_promised, is_safe_change, is_valid, vote_in }
+import ./safety {
+  decides_only, decision_in, is_open, is_promised, is_safe_change, is_valid, promises_just,
+  same_decisions, same_promises, same_votes, vote_in, votes_only_in,
+}
 
 pub type Entries = store.Table<Slot, Entry>
 
@@ -123,6 +126,10 @@ pub fn State.prepare(edit self, ballot: Ballot, slot: Slot) -> Entry fails Refus
       and result.decision == decision_in(old self, slot)
   }
 
+  claim if succeeds and is_valid(old self) { promises_just(old self, self, ballot, slot, slot) }
+  claim same_votes(old self, self)
+    and same_decisions(old self, self)
+    and @first_kept == old @first_kept
   claim if fails { identical(self, old self) }
   claim if is_valid(old self) { is_safe_change(old self, self) }
 
@@ -150,6 +157,13 @@ pub fn State.prepare_from(edit self, ballot: Ballot, first: Slot) -> Entries fai
     }
   }
 
+  claim if succeeds and is_valid(old self) {
+    promises_just(old self, self, ballot, first, paxos.max_slot)
+  }
+
+  claim same_votes(old self, self)
+    and same_decisions(old self, self)
+    and @first_kept == old @first_kept
   claim if fails { identical(self, old self) }
   claim if is_valid(old self) { is_safe_change(old self, self) }
 
@@ -181,6 +195,10 @@ pub fn State.accept(edit self, ballot: Ballot, slot: Slot, value: Value) fails R
     vote_in(self, slot) == Vote { ballot, value } and is_promised(self, slot, ballot)
   }
 
+  claim if succeeds and is_valid(old self) { promises_just(old self, self, ballot, slot, slot) }
+  claim votes_only_in(old self, self, slot)
+    and same_decisions(old self, self)
+    and @first_kept == old @first_kept
   claim if fails { identical(self, old self) }
   claim if is_valid(old self) { is_safe_change(old self, self) }
 
@@ -200,6 +218,8 @@ pub fn State.learn(edit self, slot: Slot, value: Value) fails Refusal {
   claim (fails :trimmed(_)) == (slot < old @first_kept)
   claim succeeds == (slot >= old @first_kept and (decision_in(old self, slot) else value) == value)
   claim if succeeds { decision_in(self, slot) == value }
+  claim decides_only(old self, self, slot) and @first_kept == old @first_kept
+  claim same_promises(old self, self) and same_votes(old self, self)
   claim if fails { identical(self, old self) }
   claim if is_valid(old self) { is_safe_change(old self, self) }
 
@@ -266,6 +286,8 @@ pub fn State.trim_toward(edit self, end: Slot, max_slots: Size) -> Bool fails Re
       and result == (@first_kept >= end)
   }
 
+  claim if is_valid(old self) { same_promises(old self, self) }
+  claim same_votes(old self, self) and same_decisions(old self, self)
   claim if fails { identical(self, old self) }
   claim if is_valid(old self) { is_safe_change(old self, self) }
 
