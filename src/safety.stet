@@ -1,6 +1,6 @@
-// What every change to the acceptor has to preserve, in terms of the stored rows alone. Only claims
-// use these, and they call none of the code that they judge.
-import ./paxos { Ballot, Hole, Slot, Value, Vote }
+// What every change to the acceptor has to preserve, and what each refusal means, in terms of the
+// stored rows alone. Only claims use these, and they call none of the code that they judge.
+import ./paxos { Ballot, Hole, Refusal, Slot, Value, Vote }
 import ./state { State }
 
 pub spec fn vote_in(state: State, slot: Slot) -> Vote? { state.entries.row(slot)?.vote }
@@ -149,4 +149,31 @@ pub spec fn decides_only(before: State, after: State, asked: Slot) -> Bool {
   every slot: Slot {
     if slot != asked { decision_in(after, slot) == decision_in(before, slot) }
   }
+}
+
+// ## Refusals
+// A proposer acts on a refusal's number, so these say just what it is.
+
+pub spec fn says_trimmed(state: State, refusal: Refusal) -> Bool {
+  refusal is :trimmed(first_kept) and first_kept == state.first_kept
+}
+
+// The number is the lowest ballot that all the slots from `first` to `last` are open to. So a
+// proposer that reaches it isn't refused as stale again, unless a rival has been there since.
+pub spec fn says_stale(state: State, refusal: Refusal, first: Slot, last: Slot) -> Bool {
+  refusal is :stale(promised)
+    and (every slot: Slot {
+      if first <= slot <= last { is_open(state, slot, promised) }
+    })
+    and any slot: Slot { first <= slot <= last and is_promised(state, slot, promised) }
+}
+
+// The number is the first slot that stands in the way of a trim up to `end`.
+pub spec fn says_undecided(state: State, refusal: Refusal, end: Slot) -> Bool {
+  refusal is :undecided(hole)
+    and state.first_kept <= hole < end
+    and decision_in(state, hole) is none
+    and every slot: Slot {
+      if state.first_kept <= slot < hole { decision_in(state, slot) is not none }
+    }
 }

@@ -4,7 +4,8 @@ import server/store
 import ./paxos { Ballot, Boundary, Entry, Hole, Refusal, Slot, Undecided, Value, Vote }
 import ./safety {
   decides_only, decision_in, is_open, is_promised, is_safe_change, is_valid, promises_just,
-  same_decisions, same_promises, same_votes, vote_in, votes_only_in,
+  says_stale, says_trimmed, says_undecided, same_decisions, same_promises, same_votes, vote_in,
+  votes_only_in,
 }
 
 pub type Entries = store.Table<Slot, Entry>
@@ -49,6 +50,7 @@ fn State.entry(self, slot: Slot) -> Entry fails Refusal {
 // don't show in it, so a long report can be sent while they go on.
 pub fn State.snapshot_from(self, first: Slot) -> Entries fails Refusal {
   claim (fails :trimmed(_)) == (first < @first_kept)
+  claim if fails refusal { says_trimmed(self, refusal) }
   claim if first >= @first_kept { succeeds and identical(result, @entries) }
 
   @check_kept(first)
@@ -120,6 +122,10 @@ pub fn State.prepare(edit self, ballot: Ballot, slot: Slot) -> Entry fails Refus
     succeeds == (slot >= old @first_kept and is_open(old self, slot, ballot))
   }
 
+  claim if fails refusal and is_valid(old self) {
+    says_trimmed(old self, refusal) or says_stale(old self, refusal, slot, slot)
+  }
+
   claim if succeeds {
     is_promised(self, slot, ballot)
       and result.vote == vote_in(old self, slot)
@@ -147,6 +153,10 @@ pub fn State.prepare_from(edit self, ballot: Ballot, first: Slot) -> Entries fai
       == (first >= old @first_kept and every slot: Slot {
         if slot >= first { is_open(old self, slot, ballot) }
       })
+  }
+
+  claim if fails refusal and is_valid(old self) {
+    says_trimmed(old self, refusal) or says_stale(old self, refusal, first, paxos.max_slot)
   }
 
   claim if succeeds {
@@ -191,6 +201,18 @@ pub fn State.accept(edit self, ballot: Ballot, slot: Slot, value: Value) fails R
         })
   }
 
+  claim if fails refusal and is_valid(old self) {
+    if slot < old @first_kept {
+      says_trimmed(old self, refusal)
+    } else if not is_open(old self, slot, ballot) {
+      says_stale(old self, refusal, slot, slot)
+    } else if (decision_in(old self, slot) else value) != value {
+      refusal is :decided
+    } else {
+      refusal is :conflict
+    }
+  }
+
   claim if succeeds {
     vote_in(self, slot) == Vote { ballot, value } and is_promised(self, slot, ballot)
   }
@@ -217,6 +239,7 @@ pub fn State.accept(edit self, ballot: Ballot, slot: Slot, value: Value) fails R
 pub fn State.learn(edit self, slot: Slot, value: Value) fails Refusal {
   claim (fails :trimmed(_)) == (slot < old @first_kept)
   claim succeeds == (slot >= old @first_kept and (decision_in(old self, slot) else value) == value)
+  claim if fails refusal { says_trimmed(old self, refusal) or refusal is :decided }
   claim if succeeds { decision_in(self, slot) == value }
   claim decides_only(old self, self, slot) and @first_kept == old @first_kept
   claim same_promises(old self, self) and same_votes(old self, self)
@@ -238,6 +261,7 @@ fn State.is_decided(self, at: Boundary) -> Bool {
 pub fn State.undecided_from(self, first: Slot) -> Undecided fails Refusal {
   claim (fails :trimmed(_)) == (first < @first_kept)
   claim succeeds == (first >= @first_kept)
+  claim if fails refusal { says_trimmed(self, refusal) }
   claim if succeeds and is_valid(self) {
     every slot: Slot {
       (slot >= result.tail or safety.is_in_a_hole(result.holes, slot))
@@ -281,6 +305,7 @@ pub fn State.undecided_from(self, first: Slot) -> Undecided fails Refusal {
 // Trims the slots before `end`, but no more than `max_slots` of them. Returns true if that was all.
 pub fn State.trim_toward(edit self, end: Slot, max_slots: Size) -> Bool fails Refusal {
   claim succeeds == (end <= old @first_undecided)
+  claim if fails refusal and is_valid(old self) { says_undecided(old self, refusal, end) }
   claim if succeeds {
     @first_kept == max(old @first_kept, min(end, old @first_kept + max_slots))
       and result == (@first_kept >= end)
