@@ -7,9 +7,10 @@ import server/listener
 import server/rules
 import ./paxos { Hole, Refusal, Slot }
 import ./protocol { Request }
+import ./reply { Reply }
 import ./state { database, Entries, State }
+import ./wire
 
-const batch_size = 64 << 10   // A long reply is sent in pieces of about this many bytes.
 const slots_per_trim = 5_000  // A long trim is made in steps, since other writers wait for each.
 
 // Enough for a vote and a decision, and for the copies that are made while they're saved.
@@ -37,7 +38,7 @@ pub fn handle_connection(edit connection: listener.Connection) {
 
     // The client may be speaking another protocol, so its later lines mustn't run as requests.
     request = protocol.parse(line) else return connection.send("ERROR syntax\n")
-    answer(edit connection, request) catch e {
+    _ = answer(edit connection, request) catch e {
       match e {
         Refusal(refusal) => connection.send(protocol.refusal_line(refusal))
         error.Error(failure) => connection.send(report_failure(failure))
@@ -47,43 +48,58 @@ pub fn handle_connection(edit connection: listener.Connection) {
   }
 }
 
-fn answer(edit connection: listener.Connection, request: Request) {
-  match request {
+// Carries out the request and sends its reply, which is returned only for the claims to read.
+fn answer(edit connection: listener.Connection, request: Request) -> Reply {
+  claim never uses listener.Connection.send except [Reply.flush]
+  claim if succeeds and request is :prepare(ballot, slot) {
+    wire.answers_prepare(result.sent, ballot, slot)
+  }
+
+  claim if succeeds and request is :prepare_from(ballot, first) {
+    wire.answers_prepare_from(result.sent, ballot, first)
+  }
+
+  var reply = Reply()
+  last_line = match request {
     :prepare(ballot, slot) => {
       entry = change_at(slot, state => state.prepare(ballot, slot))
-      connection.send("{protocol.entry_lines(slot, entry)}PROMISED {ballot} {slot}\n")
+      reply.add(edit connection, protocol.entry_lines(slot, entry))
+      "PROMISED {ballot} {slot}\n"
     }
     :prepare_from(ballot, first) => {
       entries = change_at(first, state => state.prepare_from(ballot, first))
-      send_entries(edit connection, entries, first, paxos.max_slot)
-      connection.send("PROMISED-FROM {ballot} {first}\n")
+      add_entries(edit connection, edit reply, entries, first, paxos.max_slot)
+      "PROMISED-FROM {ballot} {first}\n"
     }
     :accept(ballot, slot, value) => {
       change_at(slot, state => state.accept(ballot, slot, value))
-      connection.send("ACCEPTED {ballot} {slot}\n")
+      "ACCEPTED {ballot} {slot}\n"
     }
     :learn(slot, value) => {
       change_at(slot, state => state.learn(slot, value))
-      connection.send("LEARNED {slot}\n")
+      "LEARNED {slot}\n"
     }
     :list(first, last) => {
-      send_entries(edit connection, database.state().snapshot_from(first), first, last)
-      connection.send("END\n")
+      add_entries(edit connection, edit reply, database.state().snapshot_from(first), first, last)
+      "END\n"
     }
     :holes(first) => {
       undecided = database.state().undecided_from(first)
-      send_holes(edit connection, undecided.holes)
-      connection.send("UNDECIDED-FROM {undecided.tail}\n")
+      add_holes(edit connection, edit reply, undecided.holes)
+      "UNDECIDED-FROM {undecided.tail}\n"
     }
     :trim(end) => {
       while not trim_one_step(end) {}
-      connection.send("TRIMMED {end}\n")
+      "TRIMMED {end}\n"
     }
     :status => {
       saved = database.state()
-      connection.send("STATUS {saved.first_kept} {saved.first_undecided}\n")
+      "STATUS {saved.first_kept} {saved.first_undecided}\n"
     }
   }
+
+  reply.end(edit connection, last_line)
+  reply
 }
 
 // Runs `apply` as one change, and waits until it's on disk. Later slots run out of room before the
@@ -116,24 +132,43 @@ fn trim_one_step(end: Slot) -> Bool {
   })
 }
 
-fn send_entries(edit connection: listener.Connection, entries: Entries, first: Slot, last: Slot) {
-  var batch = ""
-  for row in entries.all().from(first).through(last) {
-    batch.add(protocol.entry_lines(row.key(), row.value()))
-    if batch.size >= batch_size { connection.send(replace(edit batch, "")) }
+fn add_entries(
+  edit connection: listener.Connection,
+  edit reply: Reply,
+  entries: Entries,
+  first: Slot,
+  last: Slot,
+) {
+  claim if succeeds {
+    reply.written() == old reply.written() + wire.report(entries, first, last)
   }
 
-  connection.send(batch)
+  spec var done: Int = first - 1
+  for row in entries.all().from(first).through(last) {
+    invariant done == first - 1 or first <= done <= last
+    invariant reply.written() == old reply.written() + wire.report(entries, first, done)
+    invariant every slot: Slot {
+      identical(
+        _rest.rows_left().get(slot),
+        if done < slot <= last { entries.row(slot) } else { none },
+      )
+    }
+
+    slot = row.key()
+    proof wire.empty_slots_add_nothing(entries, first, done, slot - 1)
+    reply.add(edit connection, protocol.entry_lines(slot, row.value()))
+    spec done = slot
+  }
+
+  if first <= last {
+    proof wire.empty_slots_add_nothing(entries, first, done, last)
+  }
 }
 
-fn send_holes(edit connection: listener.Connection, holes: [Hole]) {
-  var batch = ""
+fn add_holes(edit connection: listener.Connection, edit reply: Reply, holes: [Hole]) {
   for hole in holes {
-    batch.add("HOLE {hole.first} {hole.last}\n")
-    if batch.size >= batch_size { connection.send(replace(edit batch, "")) }
+    reply.add(edit connection, "HOLE {hole.first} {hole.last}\n")
   }
-
-  connection.send(batch)
 }
 
 // Logs why a change wasn't confirmed, and returns the line that tells the client.
