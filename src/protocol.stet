@@ -48,6 +48,8 @@ pub fn entry_lines(slot: Slot, entry: Entry) -> Text {
 }
 
 pub fn refusal_line(refusal: Refusal) -> Text {
+  claim result == wire.refusal_line(refusal)
+
   match refusal {
     :stale(promised) => "REFUSED stale {promised}\n"
     :conflict => "REFUSED conflict\n"

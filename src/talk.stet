@@ -28,7 +28,7 @@ pub const options: listener.Options = listener.Options {
 }
 
 pub fn handle_connection(edit connection: listener.Connection) {
-  claim before answer(_, asked) {
+  claim before respond(_, asked) {
     last protocol.parse returned some(asked) and protocol.parse never returned none
   }
 
@@ -38,12 +38,21 @@ pub fn handle_connection(edit connection: listener.Connection) {
 
     // The client may be speaking another protocol, so its later lines mustn't run as requests.
     request = protocol.parse(line) else return connection.send("ERROR syntax\n")
-    _ = answer(edit connection, request) catch e {
-      match e {
-        Refusal(refusal) => connection.send(protocol.refusal_line(refusal))
-        error.Error(failure) => connection.send(report_failure(failure))
-        listener.EndReason(reason) => fail reason
-      }
+    respond(edit connection, request)
+  }
+}
+
+// Sends the request's reply, or else the line that says why it has none.
+fn respond(edit connection: listener.Connection, request: Request) {
+  claim after answer failed Refusal(refusal) {
+    listener.Connection.send(_, wire.refusal_line(refusal)) called
+  }
+
+  _ = answer(edit connection, request) catch e {
+    return match e {
+      Refusal(refusal) => connection.send(protocol.refusal_line(refusal))
+      error.Error(failure) => connection.send(report_failure(failure))
+      listener.EndReason(reason) => fail reason
     }
   }
 }
@@ -51,13 +60,8 @@ pub fn handle_connection(edit connection: listener.Connection) {
 // Carries out the request and sends its reply, which is returned only for the claims to read.
 fn answer(edit connection: listener.Connection, request: Request) -> Reply {
   claim never uses listener.Connection.send except [Reply.flush]
-  claim if succeeds and request is :prepare(ballot, slot) {
-    wire.answers_prepare(result.sent, ballot, slot)
-  }
-
-  claim if succeeds and request is :prepare_from(ballot, first) {
-    wire.answers_prepare_from(result.sent, ballot, first)
-  }
+  claim if succeeds { wire.confirms(result.sent, request) }
+  claim if fails Refusal(_) { listener.Connection.send never called }
 
   var reply = Reply()
   last_line = match request {
@@ -166,7 +170,13 @@ fn add_entries(
 }
 
 fn add_holes(edit connection: listener.Connection, edit reply: Reply, holes: [Hole]) {
-  for hole in holes {
+  claim if succeeds {
+    reply.written() == old reply.written() + wire.hole_lines(holes)
+  }
+
+  for at, hole in holes {
+    invariant reply.written() == old reply.written() + wire.hole_lines(holes[..at])
+
     reply.add(edit connection, "HOLE {hole.first} {hole.last}\n")
   }
 }

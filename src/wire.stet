@@ -1,6 +1,8 @@
 // The bytes of each reply, as README.md gives them. Only claims use these, and they call none of
 // the code that writes a reply.
-import ./paxos { Ballot, Entry, Slot, Vote }
+import server/saved_state { Database }
+import ./paxos { Ballot, Entry, Hole, Refusal, Slot, Vote }
+import ./protocol { Request }
 import ./state { Entries, State }
 
 // ## Reports
@@ -56,19 +58,48 @@ pub proof fn no_vote_is_left_out(entries: Entries, first: Slot, slot: Slot, last
   if slot < last { no_vote_is_left_out(entries, first, slot, last - 1) }
 }
 
-// ## Whole replies
-// Each says that the request was put to the state, and that these bytes tell what came of it.
+pub spec fn hole_lines(holes: [Hole]) -> [u8] {
+  holes.flat_map(hole => "HOLE {hole.first} {hole.last}\n".bytes)
+}
 
-pub spec fn answers_prepare(sent: [u8], ballot: Ballot, slot: Slot) -> Bool {
-  any State.prepare(_, asked_ballot, asked_slot) returned entry {
-    (asked_ballot, asked_slot) == (ballot, slot)
-      and sent == slot_lines(slot, entry) + "PROMISED {ballot} {slot}\n"
+// ## Whole replies
+
+// Whether the request was put to the state, and these bytes tell just what came of it.
+pub spec fn confirms(sent: [u8], request: Request) -> Bool {
+  match request {
+    :prepare(ballot, slot) => any State.prepare(_, its_ballot, its_slot) returned entry {
+      (its_ballot, its_slot) == (ballot, slot)
+        and sent == slot_lines(slot, entry) + "PROMISED {ballot} {slot}\n"
+    }
+    :prepare_from(ballot, first) => any State.prepare_from(
+      _, its_ballot, its_first,
+    ) returned entries {
+      (its_ballot, its_first) == (ballot, first)
+        and sent == report(entries, first, paxos.max_slot) + "PROMISED-FROM {ballot} {first}\n"
+    }
+    :accept(ballot, slot, value) =>
+      State.accept(_, ballot, slot, value) returned _ and sent == "ACCEPTED {ballot} {slot}\n"
+    :learn(slot, value) => State.learn(_, slot, value) returned _ and sent == "LEARNED {slot}\n"
+    :list(first, last) => any State.snapshot_from(_, its_first) returned entries {
+      its_first == first and sent == report(entries, first, last) + "END\n"
+    }
+    :holes(first) => any State.undecided_from(_, its_first) returned undecided {
+      its_first == first
+        and sent == hole_lines(undecided.holes) + "UNDECIDED-FROM {undecided.tail}\n"
+    }
+    :trim(end) => State.trim_toward(_, end) returned true and sent == "TRIMMED {end}\n"
+    :status => any Database<State>.state returned saved {
+      sent == "STATUS {saved.first_kept} {saved.first_undecided}\n"
+    }
   }
 }
 
-pub spec fn answers_prepare_from(sent: [u8], ballot: Ballot, first: Slot) -> Bool {
-  any State.prepare_from(_, asked_ballot, asked_first) returned entries {
-    (asked_ballot, asked_first) == (ballot, first)
-      and sent == report(entries, first, paxos.max_slot) + "PROMISED-FROM {ballot} {first}\n"
+pub spec fn refusal_line(refusal: Refusal) -> [u8] {
+  match refusal {
+    :trimmed(slot) => "REFUSED trimmed {slot}\n"
+    :stale(ballot) => "REFUSED stale {ballot}\n"
+    :decided => "REFUSED decided\n"
+    :conflict => "REFUSED conflict\n"
+    :undecided(slot) => "REFUSED undecided {slot}\n"
   }
 }
