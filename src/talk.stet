@@ -5,6 +5,7 @@ import net
 import server/config
 import server/listener
 import server/rules
+import server/saved_state { Database }
 import ./paxos { Hole, Refusal, Slot }
 import ./protocol { Request }
 import ./reply { Reply }
@@ -62,6 +63,22 @@ fn answer(edit connection: listener.Connection, request: Request) -> Reply {
   claim never uses listener.Connection.send except [Reply.flush]
   claim if succeeds { wire.confirms(result.sent, request) }
   claim if fails Refusal(_) { listener.Connection.send never called }
+
+  // Nothing is sent about a change until the store has said that it's on disk.
+  claim before listener.Connection.send(_, _) {
+    match request {
+      :list(_, _) | :holes(_) | :status => Database.change never called
+      :trim(_) => last Database<State>.change<Bool> returned true
+      else => Database.change returned _
+    }
+  }
+
+  // The state is asked for no change but the one in the request.
+  claim before State.prepare(_, ballot, slot) { request == :prepare(ballot, slot) }
+  claim before State.prepare_from(_, ballot, first) { request == :prepare_from(ballot, first) }
+  claim before State.accept(_, ballot, slot, value) { request == :accept(ballot, slot, value) }
+  claim before State.learn(_, slot, value) { request == :learn(slot, value) }
+  claim before State.trim_toward(_, end, _) { request == :trim(end) }
 
   var reply = Reply()
   last_line = match request {
