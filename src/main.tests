@@ -1,4 +1,5 @@
 // These tests run the real main on a simulated network, disk and clock.
+import concurrency_check
 import random
 import tasks
 import server/scenarios {
@@ -205,6 +206,23 @@ test "a slow reader gets the votes as they were at its promise, and holds nobody
   })
 }
 
+test "a trim during a slow report leaves no gap in it" {
+  with_server(() => {
+    (request, last_line) = each(("READ 0 3", "END"), ("PREPARE-FROM 2 0", "PROMISED-FROM 2 0"))
+    value = "x".repeat(70_000)
+    for slot in 0..4 {
+      expect send("ann", "LEARN {slot} {value}") == "LEARNED {slot}"
+    }
+
+    expect write_bytes("bo", "{request}\n", 0s).bytes() == ""
+    wait(1s)  // The server is now stuck partway through its reply.
+    expect send("cy", "TRIM 4") == "TRIMMED 4"
+
+    decisions = List.filled_by(4, slot => "DECIDED {slot} {value}\n").join("")
+    expect write_bytes("bo", "", 1s).bytes() == "{decisions}{last_line}\n"
+  })
+}
+
 test "when a vote races a higher promise, it's either reported or refused" {
   with_server(() => {
     (prepare, promised) =
@@ -368,6 +386,26 @@ test "a line that's too long is a syntax error, and half a line is never run" {
   })
 }
 
+test "a connection is closed after ten minutes of silence, and not before" {
+  with_server(() => {
+    expect send("ann", "STATUS") == "STATUS 0 0"
+    expect not write_bytes("ann", "", 595s).is_closed()
+    expect write_bytes("ann", "", 10s).is_closed()
+  })
+}
+
+test "a request that takes over a minute to arrive is never run" {
+  with_server(() => {
+    for piece in ["ACCEPT ", "1 0 ", "gre"] {
+      expect not write_bytes("ann", piece, 19s).is_closed()
+    }
+
+    reply = write_bytes("ann", "e", 10s)
+    expect reply.bytes() == "" and reply.is_closed()
+    expect send("bo", "READ 0 0") == "END"
+  })
+}
+
 test "with DATA_THERE=1, an acceptor that has lost its data doesn't start afresh" {
   scenarios.run(main, autostart: false, settings: flags, () => {
     since = checkpoint()
@@ -412,5 +450,38 @@ test "the server agrees with the model over a long run" (seed: u64) {
       step = model.random_step(edit rng)
       expect send("client", step.line()) == plain.reply(step)
     }
+  })
+}
+
+test "requests that are sent without waiting are run and answered in order" (seed: u64) {
+  set_time_limit(120s)
+  with_server(() => {
+    var rng = random.new(seed), plain = Model.new()
+    steps = List.filled_by(30, _ => model.random_step(edit rng))
+    expected = steps.map(step => "{plain.reply(step)}\n").join("")
+    requests = steps.map(step => "{step.line()}\n").join("")
+    expect write_bytes("client", requests, 10s).bytes() == expected
+  })
+}
+
+test "the replies to clients that race are the model's, for some order of their requests" (
+  seed: u64,
+) {
+  set_time_limit(120s)
+  with_server(() => {
+    set_disk_fault(:slow(20ms))  // so that requests arrive while others are being synced
+    var rng = random.new(seed)
+    scripts = List.filled_by(3, _ => List.filled_by(10, _ => model.random_step(edit rng)))
+    pace = concurrency_check.Timing { gaps: [0s, 5ms, 30ms] }
+    calls = tasks.map_index(3, client => scripts[client].map(step => {
+      concurrency_check.call(step, pace, asked => send("client-{client}", asked.line()))
+    }))
+
+    violation = concurrency_check.find_violation(
+      Model.new(),
+      concurrency_check.merge(calls),
+      (plain, call) => call.result == plain.reply(call.request),
+    )
+    expect violation is none
   })
 }

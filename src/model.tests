@@ -51,6 +51,7 @@ pub fn Step.line(self) -> Text {
 data Cell { promised: Int = 0, vote: (Int, Color)? = none, decision: Color? = none }
 
 pub type Model { cells: List<Cell>, first_kept: Int }
+pub Model is Equal
 
 pub fn Model.new() -> Model {
   Model { cells: List.filled(slot_count, Cell {}), first_kept: 0 }
