@@ -191,9 +191,7 @@ fn add_holes(edit connection: listener.Connection, edit reply: Reply, holes: [Ho
     reply.written() == old reply.written() + wire.hole_lines(holes)
   }
 
-  for at, hole in holes {
-    invariant reply.written() == old reply.written() + wire.hole_lines(holes[..at])
-
+  for hole in holes {
     reply.add(edit connection, "HOLE {hole.first} {hole.last}\n")
   }
 }
