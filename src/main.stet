@@ -10,7 +10,7 @@ import server/saved_state
 import ./state { database }
 import ./talk
 
-// Nothing changes what's stored except a request, so the claims on `answer` cover every change.
+// Only a request changes what's stored.
 claim never uses saved_state.Database.change except [talk.answer]
 
 // The folder has no default, since an acceptor that starts on another one has lost its promises.

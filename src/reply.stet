@@ -3,7 +3,7 @@ import server/listener
 
 const batch_size = 64 << 10  // A piece is sent once it has this many bytes.
 
-pub type Reply {
+pub unique type Reply {
   batch: Text = "",
   // all that the connection has been given
   pub readonly sent: ProofOnly<List<u8>> = proof_only([]),

@@ -45,6 +45,8 @@ pub fn handle_connection(edit connection: listener.Connection) {
 
 // Sends the request's reply, or else the line that says why it has none.
 fn respond(edit connection: listener.Connection, request: Request) {
+  claim answer.calls.size == 1
+  claim before listener.Connection.send(_, _) { answer never returned _ }
   claim after answer failed Refusal(refusal) {
     listener.Connection.send(_, wire.refusal_line(refusal)) called
   }
@@ -60,9 +62,12 @@ fn respond(edit connection: listener.Connection, request: Request) {
 
 // Carries out the request and sends its reply, which is returned only for the claims to read.
 fn answer(edit connection: listener.Connection, request: Request) -> Reply {
-  claim never uses listener.Connection.send except [Reply.flush]
   claim if succeeds { wire.confirms(result.sent, request) }
   claim if fails Refusal(_) { listener.Connection.send never called }
+
+  // There's no way to send bytes that `result.sent` leaves out.
+  claim never uses network except [Reply.flush]
+  claim Reply.new.calls.size <= 1
 
   // Nothing is sent about a change until the store has said that it's on disk.
   claim before listener.Connection.send(_, _) {
