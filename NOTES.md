@@ -18,6 +18,7 @@
 
 ## Other rules
 - A change to any slot but the oldest gets `ERROR full` once about 70% of memory is used, even if it's a repeat, unless it would be refused anyway. The rest is kept so that a hole in the oldest slot can be filled and trimmed. On a full disk, that only works for small values.
+- When memory is short, a request of over 16 KiB waits its turn to be read. If the wait is too long, it gets `ERROR busy`.
 - A long trim is saved in steps of 5,000 slots, so one that isn't confirmed may have got part of the way.
 - A trim of slots that are already trimmed succeeds, and does nothing.
 - A `READ` whose last slot comes before its first isn't a request, so it gets `ERROR syntax`.

@@ -375,6 +375,14 @@ test "a browser gets a syntax error too, and a request that it carries isn't run
   })
 }
 
+test "a line is read whole on either side of the size at which it waits for memory" {
+  with_server(() => {
+    value = "x".repeat((16 << 10) - "LEARN 0 ".size + each(-1..=1))
+    reply = write_bytes("ann", "LEARN 0 {value}\nREAD 0 0\n", 1s)
+    expect reply.bytes() == "LEARNED 0\nDECIDED 0 {value}\nEND\n"
+  })
+}
+
 test "a line that's too long is a syntax error, and half a line is never run" {
   with_server(() => {
     reply = write_bytes("ann", "ACCEPT 1 0 {"x".repeat(300_000)}\n", 1s)

@@ -12,6 +12,7 @@ import ./reply { Reply }
 import ./state { database, Entries, State }
 import ./wire
 
+const short_line_size = 16 << 10
 const slots_per_trim = 5_000  // A long trim is made in steps, since other writers wait for each.
 
 // Enough for a vote and a decision, and for the copies that are made while they're saved.
@@ -35,11 +36,20 @@ pub fn handle_connection(edit connection: listener.Connection) {
 
   loop {
     connection.mark_idle()  // A shutdown doesn't wait for a connection that is between requests.
-    line = connection.read_line(protocol.max_line_size)
+    line = read_request_line(edit connection)
 
     // The client may be speaking another protocol, so its later lines mustn't run as requests.
     request = protocol.parse(line) else return connection.send("ERROR syntax\n")
     respond(edit connection, request)
+  }
+}
+
+// A long line waits its turn for memory. A full server has little to spare, and if many were read
+// at once, their connections would be ended with no reply.
+fn read_request_line(edit connection: listener.Connection) -> List<u8> {
+  connection.read_line(short_line_size) catch :too_long {
+    connection.reserve_memory(options.memory_per_connection)
+    connection.read_line(protocol.max_line_size)
   }
 }
 
