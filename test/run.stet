@@ -9,6 +9,7 @@ import server/listener
 
 const max_value_size = 262_144
 const client_count = 100
+const crowd_size = 28       // nearly as many as a limit of 64M lets in
 const far_slot = 1_000_000  // beyond those that it takes to fill the memory
 
 fn port() -> net.Port { settings.port("PORT") else panic("PORT isn't set") }
@@ -89,7 +90,7 @@ fn check_refusals_come_before_full(edit client: listener.Connection) {
 // behind the changes to the oldest slot.
 fn check_a_crowd_is_answered_when_full() {
   largest = "y".repeat(max_value_size)
-  _ = tasks.map_index(28, number => with_client(client => {
+  _ = tasks.map_index(crowd_size, number => with_client(client => {
     for _ in 0..40 {
       if number == 0 { expect_reply(edit client, "PREPARE 5 0", ["PROMISED 5 0"]) }
       expect_reply(edit client, "LEARN {far_slot} {largest}", ["ERROR full"])
@@ -98,9 +99,9 @@ fn check_a_crowd_is_answered_when_full() {
   }))
 }
 
-// Decides the slots from 1 on until there's no room, and returns the first that didn't fit.
-fn fill_memory(value: Str) -> Int {
-  var end = 1
+// Decides the slots from `first` on until there's no room, and returns the first that didn't fit.
+fn fill_memory(value: Str, first: Int = 1) -> Int {
+  var end = first
   with_client(
     client => loop {
       client.send("LEARN {end} {value}\n")
@@ -111,7 +112,7 @@ fn fill_memory(value: Str) -> Int {
     }
   )
 
-  if end < 100 { panic("only {end} values fit") }
+  if end - first < 100 { panic("only {end - first} values fit") }
   end
 }
 
@@ -178,6 +179,50 @@ fn check_a_long_log_survives_a_kill() {
   stop_server(server)
 }
 
+// A list of this many holes takes more memory than a full server has to spare.
+fn check_a_full_server_lists_every_hole() {
+  end = 600_000
+  roomy = start_server("holes")
+  learn_every_second_slot(1, end)
+  stop_server(roomy)
+
+  server = start_server("holes", limit: "64M")
+  tail = fill_memory("x".repeat(max_value_size), first: end)
+  with_client(client => {
+    expect_reply(edit client, "HOLES 0", List.filled_by(end / 2, i => "HOLE {2 * i} {2 * i}"))
+    expect_lines(edit client, ["UNDECIDED-FROM {tail}"])
+  })
+
+  stop_server(server)
+}
+
+// Many clients send the request at once, and each waits for `pause` before it reads.
+fn expect_crowd_gets(request: Str, lines: [Text], pause: Duration) {
+  _ = tasks.map_index(crowd_size, _ => with_client(client => {
+    client.send("{request}\n")
+    client.flush()
+    _ = tasks.sleep(pause)
+    expect_lines(edit client, lines)
+  }))
+}
+
+fn check_a_full_server_reports_to_a_crowd() {
+  server = start_server("crowd", limit: "64M")
+  value = "x".repeat(max_value_size)
+  var report = List<Text>()
+  with_client(
+    client => for slot in 0..20 {
+      expect_reply(edit client, "ACCEPT 5 {slot} {value}", ["ACCEPTED 5 {slot}"])
+      expect_reply(edit client, "LEARN {slot} {value}", ["LEARNED {slot}"])
+      report.extend(["VOTE {slot} 5 {value}", "DECIDED {slot} {value}"])
+    }
+  )
+
+  _ = fill_memory(value, first: 20)
+  expect_crowd_gets("READ 0 19", report + ["END"], pause: 500ms)
+  stop_server(server)
+}
+
 fn check_a_client_that_does_not_fit_is_told_so() {
   server = start_server("busy", limit: "64M")
   var sockets = List<net.Conn>()
@@ -204,6 +249,8 @@ fn check_two_servers_cannot_share_a_folder() {
 
 fn main() {
   check_a_full_server_can_make_room()
+  check_a_full_server_reports_to_a_crowd()
+  check_a_full_server_lists_every_hole()
   check_a_long_log_survives_a_kill()
   check_a_client_that_does_not_fit_is_told_so()
   check_two_servers_cannot_share_a_folder()
