@@ -197,7 +197,7 @@ fn check_a_full_server_lists_every_hole() {
 }
 
 // Many clients send the request at once, and each waits for `pause` before it reads.
-fn expect_crowd_gets(request: Str, lines: [Text], pause: Duration) {
+fn expect_crowd_gets(request: Str, lines: [Text], pause: Duration = 0s) {
   _ = tasks.map_index(crowd_size, _ => with_client(client => {
     client.send("{request}\n")
     client.flush()
@@ -206,20 +206,32 @@ fn expect_crowd_gets(request: Str, lines: [Text], pause: Duration) {
   }))
 }
 
-fn check_a_full_server_reports_to_a_crowd() {
+// Every kind of request meets the largest entries. The clients are slow to read any reply that's
+// too long for a socket's buffers.
+fn check_a_full_server_answers_a_crowd_of_any_kind() {
   server = start_server("crowd", limit: "64M")
   value = "x".repeat(max_value_size)
   var report = List<Text>()
   with_client(
     client => for slot in 0..20 {
+      decision = if slot == 1 { "short" } else { value }
       expect_reply(edit client, "ACCEPT 5 {slot} {value}", ["ACCEPTED 5 {slot}"])
-      expect_reply(edit client, "LEARN {slot} {value}", ["LEARNED {slot}"])
-      report.extend(["VOTE {slot} 5 {value}", "DECIDED {slot} {value}"])
+      expect_reply(edit client, "LEARN {slot} {decision}", ["LEARNED {slot}"])
+      report.extend(["VOTE {slot} 5 {value}", "DECIDED {slot} {decision}"])
     }
   )
 
-  _ = fill_memory(value, first: 20)
+  end = fill_memory(value, first: 20)
+  rest = List.filled_by(end - 20, i => "DECIDED {20 + i} {value}")
   expect_crowd_gets("READ 0 19", report + ["END"], pause: 500ms)
+  expect_crowd_gets("PREPARE-FROM 5 0", report + rest + ["PROMISED-FROM 5 0"], pause: 500ms)
+  expect_crowd_gets("PREPARE 5 0", report[..2] + ["PROMISED 5 0"])
+  expect_crowd_gets("ACCEPT 5 0 {value}", ["ACCEPTED 5 0"])
+  expect_crowd_gets("LEARN 0 {value}", ["LEARNED 0"])
+  expect_crowd_gets("HOLES 0", ["UNDECIDED-FROM {end}"])
+  expect_crowd_gets("TRIM 1", ["TRIMMED 1"])
+  expect_crowd_gets("LEARN 1 short", ["LEARNED 1"])  // It saves the slot's large vote again.
+  expect_crowd_gets("STATUS", ["STATUS 1 {end}"])
   stop_server(server)
 }
 
@@ -249,7 +261,7 @@ fn check_two_servers_cannot_share_a_folder() {
 
 fn main() {
   check_a_full_server_can_make_room()
-  check_a_full_server_reports_to_a_crowd()
+  check_a_full_server_answers_a_crowd_of_any_kind()
   check_a_full_server_lists_every_hole()
   check_a_long_log_survives_a_kill()
   check_a_client_that_does_not_fit_is_told_so()
