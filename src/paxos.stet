@@ -30,8 +30,9 @@ pub fn Entry.is_decided_against(self, value: Value) -> Bool {
 // A run of slots that aren't known to be decided.
 pub data Hole { first: Slot, last: Slot } where first <= last
 
-// The slots that a new leader has to fill: the holes, and every slot from `tail` on.
-pub data Undecided { holes: List<Hole>, tail: Boundary }
+// The slots that a new leader has to fill: the holes, and every slot from `tail` on. There may
+// be more holes than would fit in memory, so only claims have the list.
+pub data Undecided { holes: ProofOnly<List<Hole>>, tail: Boundary }
 
 // Why the acceptor said no. A refused request changes nothing.
 pub type Refusal =

@@ -1,7 +1,7 @@
 // What the acceptor stores, and the requests that change it. Nothing here waits.
 import server/saved_state
 import server/store
-import ./paxos { Ballot, Boundary, Entry, Hole, Refusal, Slot, Undecided, Value, Vote }
+import ./paxos { Ballot, Boundary, Entry, Refusal, Slot, Value, Vote }
 import ./safety {
   decides_only, decision_in, is_open, is_promised, is_safe_change, is_valid, promises_just,
   says_stale, says_trimmed, says_undecided, same_decisions, same_promises, same_votes, vote_in,
@@ -256,48 +256,6 @@ pub fn State.learn(edit self, slot: Slot, value: Value) fails Refusal {
 fn State.is_decided(self, at: Boundary) -> Bool {
   slot = Slot.of(at) else return false
   @entries.read(slot, entry => entry.decision is not none) == true
-}
-
-pub fn State.undecided_from(self, first: Slot) -> Undecided fails Refusal {
-  claim (fails :trimmed(_)) == (first < @first_kept)
-  claim succeeds == (first >= @first_kept)
-  claim if fails refusal { says_trimmed(self, refusal) }
-  claim if succeeds and is_valid(self) {
-    every slot: Slot {
-      (slot >= result.tail or safety.is_in_a_hole(result.holes, slot))
-        == (slot >= first and decision_in(self, slot) is none)
-    }
-  }
-
-  @check_kept(first)
-  var holes = List<Hole>()
-  var next: Boundary = max(first, @first_undecided)
-  for row in @entries.all().from(next) {
-    invariant next >= first
-    invariant if is_valid(self) {
-      every slot: Slot {
-        safety.is_in_a_hole(holes, slot)
-          == (first <= slot < next and decision_in(self, slot) is none)
-      }
-    }
-
-    invariant every slot: Slot {
-      if slot >= next and decision_in(self, slot) is not none {
-        _rest.rows_left().get(slot) is not none
-      }
-    }
-
-    invariant every slot: Slot {
-      if _rest.rows_left().get(slot) is not none { slot >= next }
-    }
-
-    if row.value().decision is none { continue }
-    slot = row.key()
-    if next < slot { holes.push(Hole { first: next, last: slot - 1 }) }
-    next = slot + 1
-  }
-
-  Undecided { holes, tail: next }
 }
 
 // ## Trimming

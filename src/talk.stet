@@ -6,9 +6,10 @@ import server/config
 import server/listener
 import server/rules
 import server/saved_state { Database }
-import ./paxos { Hole, Refusal, Slot }
+import ./paxos { Boundary, Hole, Refusal, Slot, Undecided }
 import ./protocol { Request }
 import ./reply { Reply }
+import ./safety { decision_in, is_in_a_hole, is_valid, says_trimmed }
 import ./state { database, Entries, State }
 import ./wire
 
@@ -120,8 +121,7 @@ fn answer(edit connection: listener.Connection, request: Request) -> Reply {
       "END\n"
     }
     :holes(first) => {
-      undecided = database.state().undecided_from(first)
-      add_holes(edit connection, edit reply, undecided.holes)
+      undecided = add_holes(edit connection, edit reply, database.state(), first)
       "UNDECIDED-FROM {undecided.tail}\n"
     }
     :trim(end) => {
@@ -201,14 +201,62 @@ fn add_entries(
   }
 }
 
-fn add_holes(edit connection: listener.Connection, edit reply: Reply, holes: [Hole]) {
-  claim if succeeds {
-    reply.written() == old reply.written() + wire.hole_lines(holes)
+// Adds the line of each hole from `first` on, as it's found.
+fn add_holes(
+  edit connection: listener.Connection,
+  edit reply: Reply,
+  saved: State,
+  first: Slot,
+) -> Undecided {
+  claim (fails Refusal(_)) == (first < saved.first_kept)
+  claim if fails Refusal(refusal) {
+    says_trimmed(saved, refusal) and listener.Connection.send never called
   }
 
-  for hole in holes {
-    reply.add(edit connection, "HOLE {hole.first} {hole.last}\n")
+  claim if succeeds {
+    reply.written() == old reply.written() + wire.hole_lines(result.holes)
   }
+
+  claim if succeeds and is_valid(saved) {
+    every slot: Slot {
+      (slot >= result.tail or is_in_a_hole(result.holes, slot))
+        == (slot >= first and decision_in(saved, slot) is none)
+    }
+  }
+
+  entries = saved.snapshot_from(first)
+  spec var holes = List<Hole>()
+  var next: Boundary = max(first, saved.first_undecided)
+  for row in entries.all().from(next) {
+    invariant next >= first
+    invariant reply.written() == old reply.written() + wire.hole_lines(holes)
+    invariant if is_valid(saved) {
+      every slot: Slot {
+        is_in_a_hole(holes, slot) == (first <= slot < next and decision_in(saved, slot) is none)
+      }
+    }
+
+    invariant every slot: Slot {
+      if slot >= next and decision_in(saved, slot) is not none {
+        _rest.rows_left().get(slot) is not none
+      }
+    }
+
+    invariant every slot: Slot {
+      if _rest.rows_left().get(slot) is not none { slot >= next }
+    }
+
+    if row.read(entry => entry.decision is none) { continue }
+    slot = row.key()
+    if next < slot {
+      reply.add(edit connection, "HOLE {next} {slot - 1}\n")
+      spec holes = holes + [Hole { first: next, last: slot - 1 }]
+    }
+
+    next = slot + 1
+  }
+
+  Undecided { holes: proof_only(holes), tail: next }
 }
 
 // Logs why a change wasn't confirmed, and returns the line that tells the client.
