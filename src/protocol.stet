@@ -1,5 +1,5 @@
-// Reads request lines, and words the parts that replies share. README.md describes the protocol.
-import ./paxos { Ballot, Entry, Refusal, Slot, Value }
+// Reads request lines, and words the refusals. README.md describes the protocol.
+import ./paxos { Ballot, Refusal, Slot, Value }
 import ./wire
 
 pub const max_line_size = paxos.max_value_size + 64  // There's room for a command and two numbers.
@@ -37,15 +37,6 @@ pub fn parse(line: [u8]) -> Request? {
 
 fn parse_ballot(word: Str) -> Ballot? { Ballot.of(try word.parse_digits(10)) }
 fn parse_slot(word: Str) -> Slot? { Slot.of(try word.parse_digits(10)) }
-
-pub fn entry_lines(slot: Slot, entry: Entry) -> Text {
-  claim result == wire.slot_lines(slot, entry)
-
-  var lines = ""
-  if entry.vote is some(vote) { lines.add("VOTE {slot} {vote.ballot} {vote.value}\n") }
-  if entry.decision is some(value) { lines.add("DECIDED {slot} {value}\n") }
-  lines
-}
 
 pub fn refusal_line(refusal: Refusal) -> Text {
   claim result == wire.refusal_line(refusal)

@@ -6,7 +6,7 @@ import server/config
 import server/listener
 import server/rules
 import server/saved_state { Database }
-import ./paxos { Boundary, Hole, Refusal, Slot, Undecided }
+import ./paxos { Boundary, Entry, Hole, Refusal, Slot, Undecided }
 import ./protocol { Request }
 import ./reply { Reply }
 import ./safety { decision_in, is_in_a_hole, is_valid, says_trimmed }
@@ -100,7 +100,7 @@ fn answer(edit connection: listener.Connection, request: Request) -> Reply {
   last_line = match request {
     :prepare(ballot, slot) => {
       entry = change_at(slot, state => state.prepare(ballot, slot))
-      reply.add(edit connection, protocol.entry_lines(slot, entry))
+      add_entry(edit connection, edit reply, slot, entry)
       "PROMISED {ballot} {slot}\n"
     }
     :prepare_from(ballot, first) => {
@@ -168,6 +168,20 @@ fn trim_one_step(end: Slot) -> Bool {
   })
 }
 
+// The values are added from where they are, since a copy would be held until the client had read
+// it.
+fn add_entry(edit connection: listener.Connection, edit reply: Reply, slot: Slot, entry: Entry) {
+  claim if succeeds {
+    reply.written() == old reply.written() + wire.slot_lines(slot, entry)
+  }
+
+  if entry.vote is some(vote) {
+    reply.add_line(edit connection, "VOTE {slot} {vote.ballot} ", vote.value)
+  }
+
+  if entry.decision is some(value) { reply.add_line(edit connection, "DECIDED {slot} ", value) }
+}
+
 fn add_entries(
   edit connection: listener.Connection,
   edit reply: Reply,
@@ -192,7 +206,7 @@ fn add_entries(
 
     slot = row.key()
     proof wire.empty_slots_add_nothing(entries, first, done, slot - 1)
-    reply.add(edit connection, protocol.entry_lines(slot, row.value()))
+    _ = entries.read(slot, entry => add_entry(edit connection, edit reply, slot, entry))
     spec done = slot
   }
 
