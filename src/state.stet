@@ -46,6 +46,11 @@ fn State.entry(self, slot: Slot) -> Entry fails Refusal {
   @entries.get(slot) else Entry {}
 }
 
+pub fn State.value_bytes_in(self, slot: Slot) -> Size {
+  @entries.read(slot, entry => (entry.vote?.value.size else 0) + (entry.decision?.size else 0))
+    else 0
+}
+
 // Returns the entries for a report that begins at `first`. That copies no rows, and later changes
 // don't show in it, so a long report can be sent while they go on.
 pub fn State.snapshot_from(self, first: Slot) -> Entries fails Refusal {

@@ -41,6 +41,7 @@ pub fn handle_connection(edit connection: listener.Connection) {
 
     // The client may be speaking another protocol, so its later lines mustn't run as requests.
     request = protocol.parse(line) else return connection.send("ERROR syntax\n")
+    wait_for_room_to_save(edit connection, request)
     respond(edit connection, request)
   }
 }
@@ -51,6 +52,20 @@ fn read_request_line(edit connection: listener.Connection) -> List<u8> {
   connection.read_line(short_line_size) catch :too_long {
     connection.reserve_memory(options.memory_per_connection)
     connection.read_line(protocol.max_line_size)
+  }
+}
+
+// A change saves its slot's whole entry again, so a short request can take as much memory as a
+// long one. A long one has already had its turn, and mustn't wait again while it holds its value.
+fn wait_for_room_to_save(edit connection: listener.Connection, request: Request) {
+  slot = match request {
+    :prepare(_, slot) => slot
+    :accept(_, slot, value) | :learn(slot, value) if value.size <= short_line_size => slot
+    else => return
+  }
+
+  if database.state().value_bytes_in(slot) > short_line_size {
+    connection.reserve_memory(options.memory_per_connection)
   }
 }
 
