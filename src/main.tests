@@ -261,6 +261,20 @@ test "a repeated trim isn't confirmed while the first is still on its way to the
   })
 }
 
+test "a reply doesn't wait for the requests that were sent after it" {
+  with_server(() => {
+    (request, reply) = each(
+      ("PREPARE 1 0", "PROMISED 1 0"),
+      ("TRIM 5", "REFUSED undecided 0"),
+      ("STATUS", "STATUS 0 0"),
+    )
+    set_disk_fault(:slow(1s))
+    later = List.filled_by(10, slot => "ACCEPT 1 {slot} red\n").join("")
+    expect write_bytes("ann", "{request}\n{later}", 5s).bytes().starts_with("{reply}\n")
+    wait(1m)
+  })
+}
+
 test "a promise whose sync fails isn't confirmed" {
   with_server(() => {
     set_disk_fault(:error)
