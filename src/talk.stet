@@ -43,6 +43,9 @@ pub fn handle_connection(edit connection: listener.Connection) {
     request = protocol.parse(line) else return connection.send("ERROR syntax\n")
     wait_for_room_to_save(edit connection, request)
     respond(edit connection, request)
+
+    // Otherwise the reply is held back while the requests that came with this one are synced.
+    connection.flush()
   }
 }
 
