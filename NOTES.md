@@ -1,30 +1,37 @@
 # Notes
 
 ## Open questions
-- **May an acceptor trim slots that it doesn't know to be decided?** The spec says "finished history", and this takes the safer reading, so it may not. The cost is that an acceptor which was away has to learn what it missed before it can trim, so the service has to keep those values until then.
-- **Who may call it?** The spec has no sign-in, and Paxos trusts its members. So anyone who can reach the port can act as a proposer. One wrong `LEARN`, or one promise to the highest ballot, can't be undone.
-- **Must a full server answer every slow client?** It keeps slots in about 70% of memory, and past 75% the runtime resets connections whose requests need much. Many clients that are slow to send the largest values, or to read them in reply to `PREPARE`, can use up the difference. Nothing confirmed is lost, and they can ask again. The alternative is to keep fewer slots, or let in far fewer connections.
-- **Should a slow report be cut off?** It holds on to the slots as they were, so a trim frees no memory until it ends, and a full server stays full. The alternative is a time limit on a whole reply, which would fail a large report on a slow link.
-- **Should the server stop short of filling the disk?** Once that's full, trimming seldom helps, and an operator has to make room. The alternative is to refuse changes while there's still room to rewrite the log, which leaves much of the disk unused.
-- **How many slots may pile up behind a hole?** There's no limit but memory. With 30 million, `HOLES` held up every other request for 3 s, and filling the hole held up changes for 13 s. A request that computes for 10 s without a pause is reset, which `HOLES` would reach at about 100 million.
+- **Should an abandoned snapshot expire?** Only an install discards an unfinished snapshot, so parts that were sent for a slot far ahead stay on the disk until the service gets there. The alternative is a time limit, or a request to drop one, which would take back parts that were confirmed.
 
 ## What must always hold
 1. A ballot lower than one that was promised for a slot is never accepted there, even after a restart.
 2. A promise reports the latest accepted value for every slot that it covers.
 3. A trimmed slot is never presented as empty.
-4. What the server has confirmed is on disk: no crash takes back a promise, a vote, a decision or a trim.
+4. What the server has confirmed is on disk: no crash takes back a promise, a vote, a decision, a trim, a part or an install.
 5. A decision never changes, and one ballot never gets votes for two values in a slot.
-6. Only decided slots are trimmed.
+6. A slot is only trimmed if it's decided or the installed snapshot covers it.
 7. A new leader is told of every hole, and of no slot that's known to be decided.
 8. A request changes only what it asked for.
-9. A proposer can act on a refusal's number: the highest promise in its way, the first slot that's kept, or the first that's undecided.
+9. A proposer can act on a refusal's number: the highest promise in its way, the first slot that's kept, the first that's undecided, the installed snapshot's slot, or the lowest missing part.
 10. Nothing that follows a bad line on a connection is run. That's all that stops a web page from having a browser send requests.
+11. An installed snapshot is whole, and is exactly the parts sent under its slot and name, whatever crashes or races.
+12. Once there's a snapshot, it and the kept slots leave no gap, and its slot never goes down.
 
 ## Other rules
 - A change to any slot but the oldest gets `ERROR full` once about 70% of memory is used, even if it's a repeat, unless it would be refused anyway. The rest is kept so that a hole in the oldest slot can be filled and trimmed. On a full disk, that only works for small values.
-- When memory is short, a request of over 16 KiB waits its turn, and so does a change to one slot that holds more than that. If the wait is too long, or a line stops arriving partway, it gets `ERROR busy`. A client that then reads none of such a reply for 2 s is disconnected.
-- A long trim is saved in steps of 5,000 slots, so one that isn't confirmed may have got part of the way.
-- A trim of slots that are already trimmed succeeds, and does nothing.
+- When memory is short, a request of over 16 KiB waits its turn. So does a change to one slot that holds more than that, and a `GET-PART` that has a part to send. If the wait is too long, or a line stops arriving partway, it gets `ERROR busy`. A client that then reads none of such a reply for 2 s is disconnected.
+- A trim takes effect all at once, and then frees its slots' memory in steps of 5,000. If it isn't confirmed, it may have left some for the next trim to free.
+- A trim of slots that are already trimmed succeeds, and changes no slot.
+- `PUT-PART` and `INSTALL` run one at a time, across all connections. Other requests don't wait for them.
+- The disk space of a discarded snapshot is freed in the background, starting within a second of the install, or of the next start.
+- A part that was damaged or lost on the disk gets `ERROR storage` when it's read or sent again. If it belongs to the installed snapshot, only installing a later one mends that.
 - A `READ` whose last slot comes before its first isn't a request, so it gets `ERROR syntax`.
 - A report shows the slots as they were when its request took effect, however slowly it's read.
 - A connection is closed after 10 minutes of silence, if a request takes over a minute to arrive, or if none of a reply is read for a minute.
+
+The owner has accepted these as known limits:
+- **There's no sign-in.** Anyone who can reach the port can act as a proposer. One wrong `LEARN` or `INSTALL`, or one promise to the highest ballot, can't be undone.
+- **A slow crowd may be reset.** The server keeps slots in about 70% of memory, and past 75% the runtime resets connections whose requests need much. Many clients that are slow to send the largest values, or to read them in reply to `PREPARE` or `GET-PART`, can use up the difference. Nothing confirmed is lost, and they can ask again.
+- **A slow report isn't cut off.** It holds on to the slots as they were, so a trim frees no memory until it ends, and a full server stays full.
+- **The operator minds the disk.** Once that's full, trimming seldom helps, and an operator has to make room.
+- **Any number of slots may wait behind a hole.** With 30 million, `HOLES` held up every other request for 3 s, and filling the hole held up changes for 13 s. A request that computes for 10 s without a pause is reset, which `HOLES` would reach at about 100 million.
