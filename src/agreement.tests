@@ -55,7 +55,7 @@ test "rival proposers never get two values chosen for a slot" (seed: u64) {
           expect refusal is :trimmed(_)
         }
       }
-      4 => _ = cluster.acceptors[acceptor].trim_toward(slot, max_slots: 2) catch :undecided(_) {
+      4 => _ = cluster.acceptors[acceptor].trim_toward(slot, max_rows: 2) catch :undecided(_) {
         false
       }
       else => if not cluster.proposals.is_empty() {

@@ -45,9 +45,7 @@ pub spec fn standing_promises_rise(state: State) -> Bool {
 
 pub spec fn boundaries_are_right(state: State) -> Bool {
   state.first_kept <= state.first_undecided and every slot: Slot {
-    if slot < state.first_kept {
-      state.entries.row(slot) is none
-    } else if slot <= state.first_undecided {
+    if state.first_kept <= slot <= state.first_undecided {
       (decision_in(state, slot) is none) == (slot == state.first_undecided)
     }
   }
@@ -90,12 +88,30 @@ pub spec fn trims_only_decided(before: State, after: State) -> Bool {
   }
 }
 
+// A trim may leave rows for its next step to free, but no change gives a trimmed slot a new one.
+pub spec fn adds_no_trimmed_rows(before: State, after: State) -> Bool {
+  every slot: Slot {
+    if slot < before.first_kept and before.entries.row(slot) is none {
+      after.entries.row(slot) is none
+    }
+  }
+}
+
+pub spec fn has_freed_trimmed_rows(state: State) -> Bool {
+  every slot: Slot {
+    if slot < state.first_kept {
+      state.entries.row(slot) is none and state.standing_promises.row(slot) is none
+    }
+  }
+}
+
 pub spec fn is_safe_change(before: State, after: State) -> Bool {
   is_valid(after)
     and keeps_promises(before, after)
     and keeps_votes(before, after)
     and keeps_decisions(before, after)
     and trims_only_decided(before, after)
+    and adds_no_trimmed_rows(before, after)
 }
 
 // ## Changing nothing else

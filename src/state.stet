@@ -11,7 +11,8 @@ import ./safety {
 pub type Entries = store.Table<Slot, Entry>
 
 pub type State {
-  // A slot that nothing has been said about has no row, and nor has one that was trimmed.
+  // A slot that nothing has been said about has no row. A trimmed slot's row is never read, and
+  // is gone by the time that the trim is confirmed.
   pub readonly entries: Entries = store.Table(),
 
   // A standing promise covers the slot that is its key, and all later slots. Ballots never fall
@@ -265,13 +266,14 @@ fn State.is_decided(self, at: Boundary) -> Bool {
 
 // ## Trimming
 
-// Trims the slots before `end`, but no more than `max_slots` of them. Returns true if that was all.
-pub fn State.trim_toward(edit self, end: Slot, max_slots: Size) -> Bool fails Refusal {
+// Trims all the slots before `end`, but frees no more than `max_rows` rows of each table. Returns
+// true if none are left to free. Only the first call for an `end` can be refused, so no other
+// request can stop a long trim partway.
+pub fn State.trim_toward(edit self, end: Slot, max_rows: Size) -> Bool fails Refusal {
   claim succeeds == (end <= old @first_undecided)
   claim if fails refusal and is_valid(old self) { says_undecided(old self, refusal, end) }
   claim if succeeds {
-    @first_kept == max(old @first_kept, min(end, old @first_kept + max_slots))
-      and result == (@first_kept >= end)
+    @first_kept == max(old @first_kept, end) and result == safety.has_freed_trimmed_rows(self)
   }
 
   claim if is_valid(old self) { same_promises(old self, self) }
@@ -280,15 +282,20 @@ pub fn State.trim_toward(edit self, end: Slot, max_slots: Size) -> Bool fails Re
   claim if is_valid(old self) { is_safe_change(old self, self) }
 
   if end > @first_undecided { fail Refusal.undecided(@first_undecided) }
-  if end <= @first_kept { return true }
+
+  @first_kept = max(@first_kept, end)
+  if not @has_trimmed_rows() { return true }
 
   // A standing promise that began in the trimmed slots still covers those that are kept.
-  first_kept: Slot = min(end, @first_kept + max_slots)
-  standing = @standing_promise(first_kept)
-  _ = @standing_promises.remove_range(:before(first_kept))
-  @standing_promises.put(first_kept, standing)
+  @standing_promises.put(@first_kept, @standing_promise(@first_kept))
+  _ = @standing_promises.remove_range(:before(@first_kept), limit: max_rows)
+  _ = @entries.remove_range(:before(@first_kept), limit: max_rows)
+  not @has_trimmed_rows()
+}
 
-  _ = @entries.remove_range(:before(first_kept))
-  @first_kept = first_kept
-  first_kept == end
+fn State.has_trimmed_rows(self) -> Bool {
+  claim result == not safety.has_freed_trimmed_rows(self)
+
+  not @entries.all().before(@first_kept).limit(1).keys().is_empty()
+    or not @standing_promises.all().before(@first_kept).limit(1).keys().is_empty()
 }

@@ -14,7 +14,7 @@ import ./state { database, Entries, State }
 import ./wire
 
 const short_line_size = 16 << 10
-const slots_per_trim = 5_000  // A long trim is made in steps, since other writers wait for each.
+const rows_per_trim = 5_000  // A long trim is made in steps, since other writers wait for each.
 
 // Enough for a vote and a decision, and for the copies that are made while they're saved.
 const room_for_oldest_slot = 8 * paxos.max_value_size
@@ -178,11 +178,11 @@ fn change_at<T: Copy + Owned>(
   })
 }
 
-// Returns true once every slot before `end` is trimmed.
+// Returns true once every slot before `end` is trimmed, and its memory is free.
 fn trim_one_step(end: Slot) -> Bool {
   database.change(rules.no_caller(), (state, tx) => {
     tx.allow_when_full()
-    state.trim_toward(end, slots_per_trim)
+    state.trim_toward(end, rows_per_trim)
   })
 }
 
