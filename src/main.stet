@@ -7,6 +7,7 @@ import system
 import tasks
 import server/listener
 import server/saved_state
+import ./parts { Parts }
 import ./state { database }
 import ./talk
 
@@ -16,16 +17,16 @@ claim never uses saved_state.Database.change except [talk.answer]
 // The folder has no default, since an acceptor that starts on another one has lost its promises.
 data Options is cli.Cli {
   listen: net.Address,  // where proposers connect
-  data: cli.File,       // the folder that holds the promises and votes
+  data: cli.File,       // the folder that holds the promises, votes and snapshots
 }
 
-fn run_listener(address: net.Address) {
+fn run_listener(address: net.Address, files: Parts) {
   has_listened = listener.serve(
     address.host,
     address.port,
     talk.options,
     port => Console.line("listening on {address.line_with_port(port)}"),
-    connection => talk.handle_connection(edit connection),
+    connection => talk.handle_connection(edit connection, files),
     talk.send_goodbye,
   )
   if not has_listened { tasks.quit(1) }
@@ -36,7 +37,8 @@ fn run_listener(address: net.Address) {
 fn main() {
   system.private_file_modes()  // so that this machine's other users can't read what it saves
   options = cli.read<Options>("acceptor")
-  with saved_state.Store = database.open_in(options.data.path()) {
-    database.upkeep().run(() => run_listener(options.listen))
+  folder = options.data.path()
+  with saved_state.Store = database.open_in(folder) {
+    database.upkeep().run(() => run_listener(options.listen, Parts(folder)))
   }
 }

@@ -11,11 +11,11 @@ with scenarios
 
 const flags: [Str] = ["--listen", "127.0.0.1:8090", "--data", "data"]
 
-fn with_server(scenario: fn()) { scenarios.run(main, settings: flags, scenario) }
+pub fn with_server(scenario: fn()) { scenarios.run(main, settings: flags, scenario) }
 
 // Sends a request on the named connection, which stays open. Returns the reply, which is empty if
 // there wasn't one.
-fn send(connection: Str, request: Str) -> Text {
+pub fn send(connection: Str, request: Str) -> Text {
   write_bytes(connection, "{request}\n", 10s).bytes().utf8_lossy().trim_end()
 }
 

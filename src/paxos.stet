@@ -34,10 +34,20 @@ pub data Hole { first: Slot, last: Slot } where first <= last
 // be more holes than would fit in memory, so only claims have the list.
 pub data Undecided { holes: ProofOnly<List<Hole>>, tail: Boundary }
 
+const max_name_size = 64
+const max_parts = 4096
+
+pub type Name = Text where 1 <= it.size <= max_name_size and it.bytes.all(byte => byte is '!'..='~')
+
+pub type PartIndex = Int where 0 <= it < max_parts
+
+// A snapshot of the service stands for every slot before its own.
+pub data SnapshotId { slot: Slot, name: Name }
+
 // Why the acceptor said no. A refused request changes nothing.
 pub type Refusal =
   | stale(promised: Ballot)    // A higher ballot has been promised.
-  | conflict                   // This ballot has already had a vote for another value.
+  | conflict                   // This ballot's vote, or a snapshot's parts, are already different.
   | decided                    // The slot has been decided with another value.
   | trimmed(first_kept: Slot)  // The request reaches into history that's gone.
   | undecided(slot: Slot)      // A trim would remove this slot, which isn't known to be decided.

@@ -1,8 +1,9 @@
 // Reads request lines, and words the refusals. README.md describes the protocol.
-import ./paxos { Ballot, Refusal, Slot, Value }
+import ./paxos { Ballot, Name, PartIndex, Refusal, Slot, SnapshotId, Value }
 import ./wire
 
-pub const max_line_size = paxos.max_value_size + 64  // There's room for a command and two numbers.
+// There's room for a command, two numbers and a name.
+pub const max_line_size = paxos.max_value_size + 128
 
 pub type Request =
   | prepare(ballot: Ballot, slot: Slot)
@@ -13,6 +14,7 @@ pub type Request =
   | holes(first: Slot)
   | trim(end: Slot)
   | status
+  | put_part(id: SnapshotId, index: PartIndex, value: Value)
 
 // Returns none unless the line is exactly one request, with single spaces between its words.
 pub fn parse(line: [u8]) -> Request? {
@@ -31,12 +33,19 @@ pub fn parse(line: [u8]) -> Request? {
     ["HOLES", first] => :holes(try parse_slot(first))
     ["TRIM", end] => :trim(try parse_slot(end))
     ["STATUS"] => :status
+    ["PUT-PART", slot, name, index, value] =>
+      :put_part(try parse_id(slot, name), try parse_index(index), try Value.of(value))
     else => none
   }
 }
 
 fn parse_ballot(word: Str) -> Ballot? { Ballot.of(try word.parse_digits(10)) }
 fn parse_slot(word: Str) -> Slot? { Slot.of(try word.parse_digits(10)) }
+fn parse_index(word: Str) -> PartIndex? { PartIndex.of(try word.parse_digits(10)) }
+
+fn parse_id(slot: Str, name: Str) -> SnapshotId? {
+  SnapshotId { slot: try parse_slot(slot), name: try Name.of(name) }
+}
 
 pub fn refusal_line(refusal: Refusal) -> Text {
   claim result == wire.refusal_line(refusal)

@@ -30,3 +30,14 @@ test "a range can't end before it starts" {
   expect parse("READ 3 3") == :list(3, 3)
   expect parse("READ 3 2") is none
 }
+
+test "a part has a name of up to 64 characters, and an index below 4,096" {
+  expect parse("PUT-PART 7 s 0 x") == :put_part(SnapshotId { slot: 7, name: "s" }, 0, "x")
+  longest_line = "PUT-PART {paxos.max_slot} {"n".repeat(64)} 4095 {"x".repeat(262_144)}"
+  expect parse(longest_line) is not none and longest_line.size <= max_line_size
+
+  expect parse("{longest_line}x") is none
+  expect parse("PUT-PART 7 {each("", "é", "a\tb", "n".repeat(65))} 0 x") is none
+  expect parse("PUT-PART 7 s {each("-1", "4096", "x")} x") is none
+  expect parse("PUT-PART 1000000000000000000 s 0 x") is none
+}

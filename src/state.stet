@@ -1,7 +1,7 @@
 // What the acceptor stores, and the requests that change it. Nothing here waits.
 import server/saved_state
 import server/store
-import ./paxos { Ballot, Boundary, Entry, Refusal, Slot, Value, Vote }
+import ./paxos { Ballot, Boundary, Entry, Refusal, Slot, SnapshotId, Value, Vote }
 import ./safety {
   decides_only, decision_in, is_open, is_promised, is_safe_change, is_valid, promises_just,
   says_stale, says_trimmed, says_undecided, same_decisions, same_promises, same_votes, vote_in,
@@ -299,3 +299,8 @@ fn State.has_trimmed_rows(self) -> Bool {
   not @entries.all().before(@first_kept).limit(1).keys().is_empty()
     or not @standing_promises.all().before(@first_kept).limit(1).keys().is_empty()
 }
+
+// ## Snapshots
+
+// Refuses a part that this state rules out, whatever its value.
+pub fn State.admit_part(self, id: SnapshotId) fails Refusal { @check_kept(id.slot) }

@@ -1,15 +1,18 @@
 // Handles one connection. A change gets its reply only once it's safely on disk, and a read sees
 // only what's on disk.
 import error
+import io
 import net
 import server/config
 import server/listener
 import server/rules
 import server/saved_state { Database }
+import ./parts { Parts }
 import ./paxos { Boundary, Entry, Hole, Refusal, Slot, Undecided }
 import ./protocol { Request }
 import ./reply { Reply }
 import ./safety { decision_in, is_in_a_hole, is_valid, says_trimmed }
+import ./snapshots
 import ./state { database, Entries, State }
 import ./wire
 
@@ -30,8 +33,8 @@ pub const options: listener.Options = listener.Options {
   http: true,
 }
 
-pub fn handle_connection(edit connection: listener.Connection) {
-  claim before respond(_, asked) {
+pub fn handle_connection(edit connection: listener.Connection, files: Parts) {
+  claim before respond(_, _, asked) {
     last protocol.parse returned some(asked) and protocol.parse never returned none
   }
 
@@ -42,7 +45,7 @@ pub fn handle_connection(edit connection: listener.Connection) {
     // The client may be speaking another protocol, so its later lines mustn't run as requests.
     request = protocol.parse(line) else return connection.send("ERROR syntax\n")
     wait_for_room_to_save(edit connection, request)
-    respond(edit connection, request)
+    respond(edit connection, files, request)
 
     // Otherwise the reply is held back while the requests that came with this one are synced.
     connection.flush()
@@ -73,24 +76,25 @@ fn wait_for_room_to_save(edit connection: listener.Connection, request: Request)
 }
 
 // Sends the request's reply, or else the line that says why it has none.
-fn respond(edit connection: listener.Connection, request: Request) {
+fn respond(edit connection: listener.Connection, files: Parts, request: Request) {
   claim answer.calls.size == 1
   claim before listener.Connection.send(_, _) { answer never returned _ }
   claim after answer failed Refusal(refusal) {
     listener.Connection.send(_, wire.refusal_line(refusal)) called
   }
 
-  _ = answer(edit connection, request) catch e {
+  _ = answer(edit connection, files, request) catch e {
     return match e {
       Refusal(refusal) => connection.send(protocol.refusal_line(refusal))
       error.Error(failure) => connection.send(report_failure(failure))
+      io.Error(failure) => connection.send(report_file_failure(failure))
       listener.EndReason(reason) => fail reason
     }
   }
 }
 
 // Carries out the request and sends its reply, which is returned only for the claims to read.
-fn answer(edit connection: listener.Connection, request: Request) -> Reply {
+fn answer(edit connection: listener.Connection, files: Parts, request: Request) -> Reply {
   claim if succeeds { wire.confirms(result.sent, request) }
   claim if fails Refusal(_) { listener.Connection.send never called }
 
@@ -103,6 +107,7 @@ fn answer(edit connection: listener.Connection, request: Request) -> Reply {
     match request {
       :list(_, _) | :holes(_) | :status => Database.change never called
       :trim(_) => last Database<State>.change<Bool> returned true
+      :put_part(_, _, _) => snapshots.put_part returned _
       else => Database.change returned _
     }
   }
@@ -149,6 +154,10 @@ fn answer(edit connection: listener.Connection, request: Request) -> Reply {
     :status => {
       saved = database.state()
       "STATUS {saved.first_kept} {saved.first_undecided}\n"
+    }
+    :put_part(id, index, value) => {
+      snapshots.put_part(files, id, index, value)
+      "STORED {id.slot} {id.name} {index}\n"
     }
   }
 
@@ -295,6 +304,11 @@ fn add_holes(
 fn report_failure(failure: error.Error) -> Text {
   Log.line("can't save a change: {failure}")
   if failure.status == 507 { "ERROR full\n" } else { "ERROR storage\n" }
+}
+
+fn report_file_failure(failure: io.Error) -> Text {
+  Log.line("can't use a snapshot's files: {failure}")
+  if failure.reason is :full { "ERROR full\n" } else { "ERROR storage\n" }
 }
 
 pub fn send_goodbye(socket: net.Conn, reason: listener.EndReason) {

@@ -3,6 +3,7 @@
 import server/saved_state { Database }
 import ./paxos { Ballot, Entry, Hole, Refusal, Slot, Vote }
 import ./protocol { Request }
+import ./snapshots
 import ./state { Entries, State }
 import ./talk
 
@@ -92,6 +93,8 @@ pub spec fn confirms(sent: [u8], request: Request) -> Bool {
     :status => any Database<State>.state returned saved {
       sent == "STATUS {saved.first_kept} {saved.first_undecided}\n"
     }
+    :put_part(id, index, value) => snapshots.put_part(_, id, index, value) returned _
+      and sent == "STORED {id.slot} {id.name} {index}\n"
   }
 }
 

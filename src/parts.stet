@@ -1,0 +1,52 @@
+// Keeps the parts of snapshots in files, with a folder for each snapshot. A table on disk would be
+// simpler, but its cache takes an eighth of the memory limit, which a full server doesn't have.
+//
+// A part's file appears whole or not at all, and is never changed.
+import codec
+import crc
+import error
+import io
+import ./paxos { PartIndex, SnapshotId, Value }
+
+const checksum_size = 8
+
+// The folder that holds the snapshots' folders, beside the store's files.
+pub type Parts { data: Path }
+
+pub fn Parts.new(take data: Path) -> Parts { Parts { data } }
+
+// A name may have a slash in it, or differ from another only in its case, so it's written in hex.
+fn Parts.folder(self, id: SnapshotId) -> Path { "{@data}/snapshot-{id.slot}-{codec.hex(id.name)}" }
+
+fn checksum(id: SnapshotId, index: PartIndex, value: [u8]) -> Text {
+  codec.hex(crc.crc32c(crc.crc32c(0, "{id.slot} {id.name} {index} "), value).be_bytes())
+}
+
+// Returns once the part is on disk. It fails if the part is already there.
+pub fn Parts.save(self, id: SnapshotId, index: PartIndex, value: Value) {
+  io.make_folders(@folder(id))
+  io.save_new("{@folder(id)}/{index}", concat([checksum(id, index, value), value]))
+}
+
+// Returns none if the part isn't there, and fails if it's damaged.
+pub fn Parts.read(self, id: SnapshotId, index: PartIndex) -> Value? {
+  file: Path = "{@folder(id)}/{index}"
+  contents = io.read(
+    file,
+    checksum_size + paxos.max_value_size,
+  ) catch io.Error { reason: :missing, .. } {
+    return none
+  }
+
+  if contents.slice(checksum_size, contents.size)?.utf8() is some(text)
+      and contents.starts_with(checksum(id, index, text))
+      and Value.of(text) is some(value) {
+    return value
+  }
+
+  fail error.new(500, "part {index} of a snapshot for slot {id.slot} is damaged")
+}
+
+// A save that was killed, or that failed, may leave a part that a power loss would take back. So
+// call this before you rely on a part that you found.
+pub fn Parts.sync(self, id: SnapshotId) { io.sync(@folder(id)) }

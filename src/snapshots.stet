@@ -1,0 +1,33 @@
+// Carries out the requests that involve both the store and the files of a snapshot's parts.
+import error
+import server/rules
+import server/slots
+import ./parts { Parts }
+import ./paxos { PartIndex, Refusal, SnapshotId, Value }
+import ./state { database, State }
+
+// Returns once the part is on disk.
+pub fn put_part(files: Parts, id: SnapshotId, index: PartIndex, value: Value) {
+  one_at_a_time(() => {
+    // This edits nothing, but as a change it waits for the earlier ones to reach the disk.
+    change(state => state.admit_part(id))
+
+    saved = files.read(id, index) else return files.save(id, index, value)
+    files.sync(id)
+    if saved != value { fail Refusal.conflict }
+  })
+}
+
+// The files aren't part of the store's changes, so this keeps them as `work` finds them.
+fn one_at_a_time<E>(work: fn() fails E) {
+  slots.run_when_free("parts", () => 1, forever, work)
+    else fail error.new(503, "the request was canceled before its turn")
+}
+
+// These changes take no memory, and a server that's full is the one that needs them.
+fn change<T: Copy + Owned>(apply: pure fn(edit State) -> T fails Refusal uses nothing) -> T {
+  database.change(rules.no_caller(), (state, tx) => {
+    tx.allow_when_full()
+    apply(edit state)
+  })
+}

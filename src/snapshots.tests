@@ -1,0 +1,86 @@
+// These tests run the real main on a simulated network, disk and clock.
+import tasks
+import server/scenarios { power_loss, set_disk_fault, start, wait, write_bytes }
+import ./main { send, with_server }
+
+with scenarios
+
+// Sends each request in turn, and expects the reply that's beside it.
+fn expect_replies(exchanges: [(Str, Str)]) {
+  for (request, reply) in exchanges { expect send("member", request) == reply }
+}
+
+test "a part may be repeated but not changed, even after a power failure" {
+  with_server(() => {
+    expect send("ann", "PUT-PART 9 s 1 red") == "STORED 9 s 1"
+
+    power_loss()
+    start([])
+    expect_replies([
+      ("PUT-PART 9 s 1 blue", "REFUSED conflict"),
+      ("PUT-PART 9 s 1 red", "STORED 9 s 1"),
+      ("PUT-PART 9 s 0 blue", "STORED 9 s 0"),
+      ("PUT-PART 8 s 1 blue", "STORED 8 s 1"),
+    ])
+  })
+}
+
+test "names that would be trouble in a path are kept apart" {
+  with_server(() => {
+    names: [Str] = ["s", "S", ".", "..", "/", "a/b", "../state.0", "s/../S", "-", "73", `\`]
+    for _ in 0..2 {
+      for number, name in names {
+        expect send("ann", "PUT-PART 9 {name} 0 v{number}") == "STORED 9 {name} 0"
+      }
+    }
+  })
+}
+
+test "a part for a trimmed slot is told so, before any conflict" {
+  with_server(() => expect_replies([
+    ("PUT-PART 0 s 0 red", "STORED 0 s 0"),
+    ("LEARN 0 x", "LEARNED 0"),
+    ("TRIM 1", "TRIMMED 1"),
+    ("PUT-PART 0 s 0 blue", "REFUSED trimmed 1"),
+    ("PUT-PART 1 s 0 blue", "STORED 1 s 0"),
+  ]))
+}
+
+test "of two values that race for a part, only one is kept" {
+  with_server(() => {
+    replies = simulate(only: [], () => {
+      tasks.map(["ann", "bo"], name => send(name, "PUT-PART 9 s 0 {name}"))
+    })
+
+    expect replies.sorted() == ["REFUSED conflict", "STORED 9 s 0"]
+    winner = if replies[0] == "STORED 9 s 0" { "ann" } else { "bo" }
+    expect send("cy", "PUT-PART 9 s 0 {winner}") == "STORED 9 s 0"
+  })
+}
+
+test "a part that doesn't fit on the disk leaves no trace, and a refusal comes first" {
+  with_server(() => {
+    expect send("ann", "PUT-PART 9 s 0 red") == "STORED 9 s 0"
+    set_disk_fault(:full)
+    expect_replies([
+      ("PUT-PART 9 s 1 red", "ERROR full"),
+      ("PUT-PART 9 t 0 red", "ERROR full"),
+      ("PUT-PART 9 s 0 blue", "REFUSED conflict"),
+      ("PUT-PART 9 s 0 red", "STORED 9 s 0"),
+    ])
+
+    set_disk_fault(:ok)
+    expect send("ann", "PUT-PART 9 s 1 blue") == "STORED 9 s 1"
+  })
+}
+
+test "whatever fails, a part that's confirmed when it's sent again is kept" {
+  with_server(() => {
+    _ = simulate(() => send("ann", "PUT-PART 9 s 0 red"))
+    expect send("bo", "PUT-PART 9 s 0 red") == "STORED 9 s 0"
+
+    power_loss()
+    start([])
+    expect send("cy", "PUT-PART 9 s 0 blue") == "REFUSED conflict"
+  })
+}
