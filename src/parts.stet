@@ -47,6 +47,12 @@ pub fn Parts.read(self, id: SnapshotId, index: PartIndex) -> Value? {
   fail error.new(500, "part {index} of a snapshot for slot {id.slot} is damaged")
 }
 
+// Lists the snapshot's parts, and not the temporary files of saves that were cut short.
+pub fn Parts.indexes(self, id: SnapshotId) -> Set<PartIndex> {
+  names = io.list_names(@folder(id)) catch io.Error { reason: :missing, .. } { return Set() }
+  Set.of(names.filter_map(name => PartIndex.of(try name.parse_digits(10))))
+}
+
 // A save that was killed, or that failed, may leave a part that a power loss would take back. So
 // call this before you rely on a part that you found.
 pub fn Parts.sync(self, id: SnapshotId) { io.sync(@folder(id)) }

@@ -40,14 +40,23 @@ const max_parts = 4096
 pub type Name = Text where 1 <= it.size <= max_name_size and it.bytes.all(byte => byte is '!'..='~')
 
 pub type PartIndex = Int where 0 <= it < max_parts
+pub type PartCount = Int where 1 <= it <= max_parts
 
 // A snapshot of the service stands for every slot before its own.
 pub data SnapshotId { slot: Slot, name: Name }
+pub data Snapshot { id: SnapshotId, count: PartCount }
+
+// Whether another snapshot can never be installed once this one has been.
+pub fn Snapshot.supersedes(self, other: SnapshotId) -> Bool {
+  other.slot <= @id.slot and other != @id
+}
 
 // Why the acceptor said no. A refused request changes nothing.
 pub type Refusal =
-  | stale(promised: Ballot)    // A higher ballot has been promised.
-  | conflict                   // This ballot's vote, or a snapshot's parts, are already different.
-  | decided                    // The slot has been decided with another value.
+  | stale(promised: Ballot)  // A higher ballot has been promised.
+  | conflict  // This ballot's vote, or a snapshot's parts, are already different.
+  | decided  // The slot has been decided with another value.
   | trimmed(first_kept: Slot)  // The request reaches into history that's gone.
-  | undecided(slot: Slot)      // A trim would remove this slot, which isn't known to be decided.
+  | undecided(slot: Slot)  // A trim would remove this slot, which isn't known to be decided.
+  | superseded(slot: Slot)  // The installed snapshot, which is for this slot, rules that one out.
+  | missing(index: PartIndex)  // An install lacks this part.

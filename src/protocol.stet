@@ -1,5 +1,5 @@
 // Reads request lines, and words the refusals. README.md describes the protocol.
-import ./paxos { Ballot, Name, PartIndex, Refusal, Slot, SnapshotId, Value }
+import ./paxos { Ballot, Name, PartCount, PartIndex, Refusal, Slot, Snapshot, SnapshotId, Value }
 import ./wire
 
 // There's room for a command, two numbers and a name.
@@ -15,6 +15,8 @@ pub type Request =
   | trim(end: Slot)
   | status
   | put_part(id: SnapshotId, index: PartIndex, value: Value)
+  | install(snapshot: Snapshot)
+  | snapshot
 
 // Returns none unless the line is exactly one request, with single spaces between its words.
 pub fn parse(line: [u8]) -> Request? {
@@ -35,6 +37,9 @@ pub fn parse(line: [u8]) -> Request? {
     ["STATUS"] => :status
     ["PUT-PART", slot, name, index, value] =>
       :put_part(try parse_id(slot, name), try parse_index(index), try Value.of(value))
+    ["INSTALL", slot, name, count] =>
+      :install(Snapshot { id: try parse_id(slot, name), count: try parse_count(count) })
+    ["SNAPSHOT"] => :snapshot
     else => none
   }
 }
@@ -42,6 +47,7 @@ pub fn parse(line: [u8]) -> Request? {
 fn parse_ballot(word: Str) -> Ballot? { Ballot.of(try word.parse_digits(10)) }
 fn parse_slot(word: Str) -> Slot? { Slot.of(try word.parse_digits(10)) }
 fn parse_index(word: Str) -> PartIndex? { PartIndex.of(try word.parse_digits(10)) }
+fn parse_count(word: Str) -> PartCount? { PartCount.of(try word.parse_digits(10)) }
 
 fn parse_id(slot: Str, name: Str) -> SnapshotId? {
   SnapshotId { slot: try parse_slot(slot), name: try Name.of(name) }
@@ -56,5 +62,7 @@ pub fn refusal_line(refusal: Refusal) -> Text {
     :decided => "REFUSED decided\n"
     :trimmed(first_kept) => "REFUSED trimmed {first_kept}\n"
     :undecided(slot) => "REFUSED undecided {slot}\n"
+    :superseded(slot) => "REFUSED superseded {slot}\n"
+    :missing(index) => "REFUSED missing {index}\n"
   }
 }

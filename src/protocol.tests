@@ -41,3 +41,10 @@ test "a part has a name of up to 64 characters, and an index below 4,096" {
   expect parse("PUT-PART 7 s {each("-1", "4096", "x")} x") is none
   expect parse("PUT-PART 1000000000000000000 s 0 x") is none
 }
+
+test "a snapshot has from 1 to 4,096 parts" {
+  count: PartCount = each(1, 4096)
+  expect parse("INSTALL 7 s {count}")
+    == :install(Snapshot { id: SnapshotId { slot: 7, name: "s" }, count })
+  expect parse("INSTALL 7 s {each("0", "4097", "-1", "", "1 1")}") is none
+}

@@ -3,19 +3,36 @@ import error
 import server/rules
 import server/slots
 import ./parts { Parts }
-import ./paxos { PartIndex, Refusal, SnapshotId, Value }
+import ./paxos { PartIndex, Refusal, Snapshot, SnapshotId, Value }
 import ./state { database, State }
 
 // Returns once the part is on disk.
 pub fn put_part(files: Parts, id: SnapshotId, index: PartIndex, value: Value) {
   one_at_a_time(() => {
     // This edits nothing, but as a change it waits for the earlier ones to reach the disk.
-    change(state => state.admit_part(id))
+    is_installed = change(state => state.admit_part(id, index))
 
-    saved = files.read(id, index) else return files.save(id, index, value)
+    saved = files.read(id, index) else {
+      if is_installed { fail lost_part(index) }
+      return files.save(id, index, value)
+    }
+
     files.sync(id)
     if saved != value { fail Refusal.conflict }
   })
+}
+
+// One change to the store installs it, so a crash leaves the old snapshot or the new.
+pub fn install(files: Parts, snapshot: Snapshot) {
+  one_at_a_time(() => {
+    saved = files.indexes(snapshot.id)
+    files.sync(snapshot.id)
+    change(state => state.install(snapshot, saved))
+  })
+}
+
+fn lost_part(index: PartIndex) -> error.Error {
+  error.new(500, "part {index} of the installed snapshot is missing")
 }
 
 // The files aren't part of the store's changes, so this keeps them as `work` finds them.

@@ -84,3 +84,61 @@ test "whatever fails, a part that's confirmed when it's sent again is kept" {
     expect send("cy", "PUT-PART 9 s 0 blue") == "REFUSED conflict"
   })
 }
+
+test "an install needs just the parts that were saved, and is told the lowest that it lacks" {
+  with_server(() => {
+    expect send("ann", "INSTALL 9 s 1") == "REFUSED missing 0"
+    for index in [0, 1, 3, 10] {
+      expect send("ann", "PUT-PART 9 s {index} x") == "STORED 9 s {index}"
+    }
+
+    expect send("ann", "INSTALL 9 s 10") == "REFUSED conflict"
+    expect send("ann", "INSTALL 9 s 4096") == "REFUSED missing 2"
+    expect send("ann", "SNAPSHOT") == "NO-SNAPSHOT"
+    for index in 0..11 {
+      expect send("ann", "PUT-PART 9 s {index} x") == "STORED 9 s {index}"
+    }
+
+    expect send("ann", "INSTALL 9 s 12") == "REFUSED missing 11"
+    expect send("ann", "INSTALL 9 s 11") == "INSTALLED 9 s 11"
+
+    power_loss()
+    start([])
+    expect send("bo", "SNAPSHOT") == "SNAPSHOT 9 s 11"
+  })
+}
+
+test "when a further part races an install, one of them is refused" {
+  with_server(() => {
+    expect send("ann", "PUT-PART 9 s 0 x") == "STORED 9 s 0"
+    set_disk_fault(:slow(20ms))
+    replies = simulate(
+      only: [],
+      () => tasks.all(
+        () => send_after(each(0s, 10ms, 50ms), "ann", "INSTALL 9 s 1"),
+        () => send_after(10ms, "bo", "PUT-PART 9 s 1 y"),
+      ),
+    )
+
+    expect replies == ("INSTALLED 9 s 1", "REFUSED conflict")
+      or replies == ("REFUSED conflict", "STORED 9 s 1")
+  })
+}
+
+fn send_after(pause: Duration, connection: Str, request: Str) -> Text {
+  wait(pause)
+  send(connection, request)
+}
+
+test "an install isn't confirmed or shown while it's on its way to the disk" {
+  with_server(() => {
+    expect send("ann", "PUT-PART 9 s 0 x") == "STORED 9 s 0"
+    set_disk_fault(:slow(2s))
+    expect write_bytes("ann", "INSTALL 9 s 1\n", 100ms).bytes() == ""
+    expect write_bytes("bo", "INSTALL 9 s 1\n", 3s).bytes() == ""
+    expect send("cy", "SNAPSHOT") == "NO-SNAPSHOT"
+
+    wait(20s)
+    expect write_bytes(each("ann", "bo"), "", 1s).bytes() == "INSTALLED 9 s 1\n"
+  })
+}

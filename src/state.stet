@@ -1,7 +1,9 @@
 // What the acceptor stores, and the requests that change it. Nothing here waits.
 import server/saved_state
 import server/store
-import ./paxos { Ballot, Boundary, Entry, Refusal, Slot, SnapshotId, Value, Vote }
+import ./paxos {
+  Ballot, Boundary, Entry, PartIndex, Refusal, Slot, Snapshot, SnapshotId, Value, Vote,
+}
 import ./safety {
   decides_only, decision_in, is_open, is_promised, is_safe_change, is_valid, promises_just,
   says_stale, says_trimmed, says_undecided, same_decisions, same_promises, same_votes, vote_in,
@@ -21,6 +23,8 @@ pub type State {
 
   pub readonly first_kept: Slot = 0,           // Every slot before it has been trimmed.
   pub readonly first_undecided: Boundary = 0,  // Every slot before it has been decided.
+
+  pub readonly installed: Snapshot? = none,  // Its parts are in files (parts.stet).
 }
 
 pub State is store.Tables
@@ -302,5 +306,36 @@ fn State.has_trimmed_rows(self) -> Bool {
 
 // ## Snapshots
 
-// Refuses a part that this state rules out, whatever its value.
-pub fn State.admit_part(self, id: SnapshotId) fails Refusal { @check_kept(id.slot) }
+// Refuses a snapshot that can no longer be installed.
+fn State.check_wanted(self, id: SnapshotId) fails Refusal {
+  @check_kept(id.slot)
+  if @installed is some(installed) and installed.supersedes(id) {
+    fail Refusal.superseded(installed.id.slot)
+  }
+}
+
+// Refuses a part that this state rules out, whatever its value. Returns true if it's one of the
+// installed snapshot's.
+pub fn State.admit_part(self, id: SnapshotId, index: PartIndex) -> Bool fails Refusal {
+  @check_wanted(id)
+  installed = @installed else return false
+  if installed.id != id { return false }
+  if index >= installed.count { fail Refusal.conflict }
+  true
+}
+
+// Installs the snapshot if `saved`, the indexes of its parts that are on disk, is just what it
+// needs.
+pub fn State.install(edit self, snapshot: Snapshot, saved: Set<PartIndex>) fails Refusal {
+  @check_wanted(snapshot.id)
+  if @installed is some(installed) and installed.id == snapshot.id and installed != snapshot {
+    fail Refusal.conflict
+  }
+
+  if saved.any(index => index >= snapshot.count) { fail Refusal.conflict }
+  for index in 0..snapshot.count {
+    if not saved.has(index) { fail Refusal.missing(index) }
+  }
+
+  @installed = snapshot
+}

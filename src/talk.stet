@@ -105,9 +105,10 @@ fn answer(edit connection: listener.Connection, files: Parts, request: Request) 
   // Nothing is sent about a change until the store has said that it's on disk.
   claim before listener.Connection.send(_, _) {
     match request {
-      :list(_, _) | :holes(_) | :status => Database.change never called
+      :list(_, _) | :holes(_) | :status | :snapshot => Database.change never called
       :trim(_) => last Database<State>.change<Bool> returned true
       :put_part(_, _, _) => snapshots.put_part returned _
+      :install(_) => snapshots.install returned _
       else => Database.change returned _
     }
   }
@@ -158,6 +159,14 @@ fn answer(edit connection: listener.Connection, files: Parts, request: Request) 
     :put_part(id, index, value) => {
       snapshots.put_part(files, id, index, value)
       "STORED {id.slot} {id.name} {index}\n"
+    }
+    :install(snapshot) => {
+      snapshots.install(files, snapshot)
+      "INSTALLED {snapshot.id.slot} {snapshot.id.name} {snapshot.count}\n"
+    }
+    :snapshot => match database.state().installed {
+      some(snapshot) => "SNAPSHOT {snapshot.id.slot} {snapshot.id.name} {snapshot.count}\n"
+      none => "NO-SNAPSHOT\n"
     }
   }
 

@@ -95,6 +95,15 @@ pub spec fn confirms(sent: [u8], request: Request) -> Bool {
     }
     :put_part(id, index, value) => snapshots.put_part(_, id, index, value) returned _
       and sent == "STORED {id.slot} {id.name} {index}\n"
+    :install(snapshot) => snapshots.install(_, snapshot) returned _
+      and sent == "INSTALLED {snapshot.id.slot} {snapshot.id.name} {snapshot.count}\n"
+    :snapshot => any Database<State>.state returned saved {
+      match saved.installed {
+        some(snapshot) =>
+          sent == "SNAPSHOT {snapshot.id.slot} {snapshot.id.name} {snapshot.count}\n"
+        none => sent == "NO-SNAPSHOT\n"
+      }
+    }
   }
 }
 
@@ -105,5 +114,7 @@ pub spec fn refusal_line(refusal: Refusal) -> [u8] {
     :decided => "REFUSED decided\n"
     :conflict => "REFUSED conflict\n"
     :undecided(slot) => "REFUSED undecided {slot}\n"
+    :superseded(slot) => "REFUSED superseded {slot}\n"
+    :missing(index) => "REFUSED missing {index}\n"
   }
 }
