@@ -60,3 +60,4 @@ pub type Refusal =
   | undecided(slot: Slot)  // A trim would remove this slot, which isn't known to be decided.
   | superseded(slot: Slot)  // The installed snapshot, which is for this slot, rules that one out.
   | missing(index: PartIndex)  // An install lacks this part.
+  | unknown  // That isn't a part of the installed snapshot.

@@ -17,6 +17,7 @@ pub type Request =
   | put_part(id: SnapshotId, index: PartIndex, value: Value)
   | install(snapshot: Snapshot)
   | snapshot
+  | get_part(id: SnapshotId, index: PartIndex)
 
 // Returns none unless the line is exactly one request, with single spaces between its words.
 pub fn parse(line: [u8]) -> Request? {
@@ -40,6 +41,7 @@ pub fn parse(line: [u8]) -> Request? {
     ["INSTALL", slot, name, count] =>
       :install(Snapshot { id: try parse_id(slot, name), count: try parse_count(count) })
     ["SNAPSHOT"] => :snapshot
+    ["GET-PART", slot, name, index] => :get_part(try parse_id(slot, name), try parse_index(index))
     else => none
   }
 }
@@ -64,5 +66,6 @@ pub fn refusal_line(refusal: Refusal) -> Text {
     :undecided(slot) => "REFUSED undecided {slot}\n"
     :superseded(slot) => "REFUSED superseded {slot}\n"
     :missing(index) => "REFUSED missing {index}\n"
+    :unknown => "REFUSED unknown\n"
   }
 }

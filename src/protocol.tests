@@ -39,6 +39,7 @@ test "a part has a name of up to 64 characters, and an index below 4,096" {
   expect parse("{longest_line}x") is none
   expect parse("PUT-PART 7 {each("", "é", "a\tb", "n".repeat(65))} 0 x") is none
   expect parse("PUT-PART 7 s {each("-1", "4096", "x")} x") is none
+  expect parse("GET-PART 7 s {each("-1", "4096", "0 x")}") is none
   expect parse("PUT-PART 1000000000000000000 s 0 x") is none
 }
 

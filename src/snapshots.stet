@@ -31,6 +31,16 @@ pub fn install(files: Parts, snapshot: Snapshot) {
   })
 }
 
+// An installed part never changes, so this needn't wait its turn.
+pub fn get_part(files: Parts, id: SnapshotId, index: PartIndex) -> Value {
+  check_installed(id, index)
+  files.read(id, index) else fail lost_part(index)
+}
+
+fn check_installed(id: SnapshotId, index: PartIndex) {
+  if not database.state().has_installed_part(id, index) { fail Refusal.unknown }
+}
+
 fn lost_part(index: PartIndex) -> error.Error {
   error.new(500, "part {index} of the installed snapshot is missing")
 }

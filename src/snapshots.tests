@@ -1,13 +1,16 @@
 // These tests run the real main on a simulated network, disk and clock.
 import tasks
-import server/scenarios { power_loss, set_disk_fault, start, wait, write_bytes }
+import server/scenarios {
+  close, power_loss, read_file, remove_file, set_disk_fault, start, wait, write_bytes, write_file,
+}
 import ./main { send, with_server }
 
 with scenarios
 
-// Sends each request in turn, and expects the reply that's beside it.
+// Sends each request in turn, on a new connection, and expects the reply that's beside it.
 fn expect_replies(exchanges: [(Str, Str)]) {
   for (request, reply) in exchanges { expect send("member", request) == reply }
+  close("member")
 }
 
 test "a part may be repeated but not changed, even after a power failure" {
@@ -140,5 +143,77 @@ test "an install isn't confirmed or shown while it's on its way to the disk" {
 
     wait(20s)
     expect write_bytes(each("ann", "bo"), "", 1s).bytes() == "INSTALLED 9 s 1\n"
+  })
+}
+
+test "only the installed snapshot's parts can be read" {
+  with_server(() => {
+    largest = "x".repeat(262_144)
+    expect send("ann", "PUT-PART 9 s 0 {largest}") == "STORED 9 s 0"
+    expect_replies([
+      ("PUT-PART 10 s 0 later", "STORED 10 s 0"),
+      ("PUT-PART 9 t 0 rival", "STORED 9 t 0"),
+      ("GET-PART 9 s 0", "REFUSED unknown"),
+      ("INSTALL 9 s 1", "INSTALLED 9 s 1"),
+      ("GET-PART 9 s 1", "REFUSED unknown"),
+      ("GET-PART 9 t 0", "REFUSED unknown"),
+      ("GET-PART 10 s 0", "REFUSED unknown"),
+    ])
+
+    expect send("bo", "GET-PART 9 s 0") == "PART 9 s 0 {largest}"
+  })
+}
+
+test "an installed part that's damaged or lost is neither sent nor replaced" {
+  with_server(() => {
+    expect_replies([
+      ("PUT-PART 9 s 0 red", "STORED 9 s 0"),
+      ("PUT-PART 9 s 1 blue", "STORED 9 s 1"),
+      ("INSTALL 9 s 2", "INSTALLED 9 s 2"),
+    ])
+
+    file = "data/snapshot-9-73/0"
+    saved = read_file(file) else panic("the part has no file")
+    other = read_file("data/snapshot-9-73/1") else panic("the part has no file")
+    match each("flipped", "cut", "empty", "swapped", "lost") {
+      "flipped" => write_file(file, saved.replace("red", "rod"))
+      "cut" => write_file(file, saved.trim_suffix("d"))
+      "empty" => write_file(file, "")
+      "swapped" => write_file(file, other)
+      else => remove_file(file)
+    }
+
+    expect_replies([
+      ("PUT-PART 9 s 0 green", "ERROR storage"),
+      ("GET-PART 9 s 0", "ERROR storage"),
+      ("GET-PART 9 s 1", "PART 9 s 1 blue"),
+    ])
+  })
+}
+
+test "whatever fails as a snapshot arrives, the old one or the new is installed, and is whole" {
+  with_server(() => {
+    expect_replies([("PUT-PART 5 a 0 old", "STORED 5 a 0"), ("INSTALL 5 a 1", "INSTALLED 5 a 1")])
+    expect send("ann", "PUT-PART 9 b 1 blue") == "STORED 9 b 1"
+    (part, install) = simulate(() => {
+      replies = (send("ann", "PUT-PART 9 b 0 red"), send("bo", "INSTALL 9 b 2"))
+      wait(2s)
+      replies
+    })
+
+    power_loss()
+    start([])
+    if send("cy", "SNAPSHOT") == "SNAPSHOT 5 a 1" {
+      expect install != "INSTALLED 9 b 2"
+      expect send("cy", "GET-PART 5 a 0") == "PART 5 a 0 old"
+      if part != "STORED 9 b 0" { expect send("cy", "PUT-PART 9 b 0 red") == "STORED 9 b 0" }
+      expect send("cy", "INSTALL 9 b 2") == "INSTALLED 9 b 2"
+    }
+
+    expect_replies([
+      ("SNAPSHOT", "SNAPSHOT 9 b 2"),
+      ("GET-PART 9 b 0", "PART 9 b 0 red"),
+      ("GET-PART 9 b 1", "PART 9 b 1 blue"),
+    ])
   })
 }

@@ -306,6 +306,10 @@ fn State.has_trimmed_rows(self) -> Bool {
 
 // ## Snapshots
 
+pub fn State.has_installed_part(self, id: SnapshotId, index: PartIndex) -> Bool {
+  @installed is some(installed) and installed.id == id and index < installed.count
+}
+
 // Refuses a snapshot that can no longer be installed.
 fn State.check_wanted(self, id: SnapshotId) fails Refusal {
   @check_kept(id.slot)

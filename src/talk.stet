@@ -45,6 +45,7 @@ pub fn handle_connection(edit connection: listener.Connection, files: Parts) {
     // The client may be speaking another protocol, so its later lines mustn't run as requests.
     request = protocol.parse(line) else return connection.send("ERROR syntax\n")
     wait_for_room_to_save(edit connection, request)
+    wait_for_room_to_read(edit connection, request)
     respond(edit connection, files, request)
 
     // Otherwise the reply is held back while the requests that came with this one are synced.
@@ -71,6 +72,13 @@ fn wait_for_room_to_save(edit connection: listener.Connection, request: Request)
   }
 
   if database.state().value_bytes_in(slot) > short_line_size {
+    connection.reserve_memory(options.memory_per_connection)
+  }
+}
+
+// A part is read whole from its file, so that none of it is sent if it's damaged.
+fn wait_for_room_to_read(edit connection: listener.Connection, request: Request) {
+  if request is :get_part(id, index) and database.state().has_installed_part(id, index) {
     connection.reserve_memory(options.memory_per_connection)
   }
 }
@@ -105,7 +113,8 @@ fn answer(edit connection: listener.Connection, files: Parts, request: Request) 
   // Nothing is sent about a change until the store has said that it's on disk.
   claim before listener.Connection.send(_, _) {
     match request {
-      :list(_, _) | :holes(_) | :status | :snapshot => Database.change never called
+      :list(_, _) | :holes(_) | :status | :snapshot | :get_part(_, _) =>
+        Database.change never called
       :trim(_) => last Database<State>.change<Bool> returned true
       :put_part(_, _, _) => snapshots.put_part returned _
       :install(_) => snapshots.install returned _
@@ -167,6 +176,12 @@ fn answer(edit connection: listener.Connection, files: Parts, request: Request) 
     :snapshot => match database.state().installed {
       some(snapshot) => "SNAPSHOT {snapshot.id.slot} {snapshot.id.name} {snapshot.count}\n"
       none => "NO-SNAPSHOT\n"
+    }
+    :get_part(id, index) => {
+      value = snapshots.get_part(files, id, index)
+      reply.add(edit connection, "PART {id.slot} {id.name} {index} ")
+      reply.add(edit connection, value)
+      "\n"
     }
   }
 
@@ -309,9 +324,9 @@ fn add_holes(
   Undecided { holes: proof_only(holes), tail: next }
 }
 
-// Logs why a change wasn't confirmed, and returns the line that tells the client.
+// Logs why a request failed, and returns the line that tells the client.
 fn report_failure(failure: error.Error) -> Text {
-  Log.line("can't save a change: {failure}")
+  Log.line("can't carry out a request: {failure}")
   if failure.status == 507 { "ERROR full\n" } else { "ERROR storage\n" }
 }
 

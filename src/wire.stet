@@ -104,6 +104,9 @@ pub spec fn confirms(sent: [u8], request: Request) -> Bool {
         none => sent == "NO-SNAPSHOT\n"
       }
     }
+    :get_part(id, index) => any snapshots.get_part(_, its_id, its_index) returned value {
+      (its_id, its_index) == (id, index) and sent == "PART {id.slot} {id.name} {index} {value}\n"
+    }
   }
 }
 
@@ -116,5 +119,6 @@ pub spec fn refusal_line(refusal: Refusal) -> [u8] {
     :undecided(slot) => "REFUSED undecided {slot}\n"
     :superseded(slot) => "REFUSED superseded {slot}\n"
     :missing(index) => "REFUSED missing {index}\n"
+    :unknown => "REFUSED unknown\n"
   }
 }
