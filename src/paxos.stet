@@ -61,3 +61,4 @@ pub type Refusal =
   | superseded(slot: Slot)  // The installed snapshot, which is for this slot, rules that one out.
   | missing(index: PartIndex)  // An install lacks this part.
   | unknown  // That isn't a part of the installed snapshot.
+  | uncovered(slot: Slot)  // A trim would go past the installed snapshot, which is for this slot.

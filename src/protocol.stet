@@ -67,5 +67,6 @@ pub fn refusal_line(refusal: Refusal) -> Text {
     :superseded(slot) => "REFUSED superseded {slot}\n"
     :missing(index) => "REFUSED missing {index}\n"
     :unknown => "REFUSED unknown\n"
+    :uncovered(slot) => "REFUSED uncovered {slot}\n"
   }
 }

@@ -32,7 +32,12 @@ pub spec fn is_in_a_hole(holes: [Hole], slot: Slot) -> Bool {
 // ## Valid states
 
 pub spec fn is_valid(state: State) -> Bool {
-  standing_promises_rise(state) and boundaries_are_right(state)
+  standing_promises_rise(state) and boundaries_are_right(state) and leaves_no_gap(state)
+}
+
+// Once there's a snapshot, a newcomer can get every slot from it or from those that are kept.
+pub spec fn leaves_no_gap(state: State) -> Bool {
+  if state.installed is some(installed) { state.first_kept <= installed.id.slot }
 }
 
 pub spec fn standing_promises_rise(state: State) -> Bool {
@@ -81,10 +86,20 @@ pub spec fn keeps_decisions(before: State, after: State) -> Bool {
   }
 }
 
-// Only decided slots are trimmed, and they never come back.
-pub spec fn trims_only_decided(before: State, after: State) -> Bool {
+// A slot is only trimmed if it's decided or the installed snapshot covers it. It never comes back.
+pub spec fn trims_only_finished(before: State, after: State) -> Bool {
   before.first_kept <= after.first_kept and every slot: Slot {
-    if before.first_kept <= slot < after.first_kept { decision_in(before, slot) is not none }
+    if before.first_kept <= slot < after.first_kept {
+      decision_in(before, slot) is not none
+        or (before.installed is some(installed) and slot < installed.id.slot)
+    }
+  }
+}
+
+// A snapshot only gives way to one for a later slot.
+pub spec fn keeps_snapshot(before: State, after: State) -> Bool {
+  if before.installed is some(earlier) {
+    after.installed is some(later) and (later == earlier or later.id.slot > earlier.id.slot)
   }
 }
 
@@ -110,7 +125,8 @@ pub spec fn is_safe_change(before: State, after: State) -> Bool {
     and keeps_promises(before, after)
     and keeps_votes(before, after)
     and keeps_decisions(before, after)
-    and trims_only_decided(before, after)
+    and trims_only_finished(before, after)
+    and keeps_snapshot(before, after)
     and adds_no_trimmed_rows(before, after)
 }
 

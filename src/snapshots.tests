@@ -1,7 +1,8 @@
 // These tests run the real main on a simulated network, disk and clock.
 import tasks
 import server/scenarios {
-  close, power_loss, read_file, remove_file, set_disk_fault, start, wait, write_bytes, write_file,
+  close, kill, power_loss, read_file, remove_file, set_disk_fault, start, wait, write_bytes,
+  write_file,
 }
 import ./main { send, with_server }
 
@@ -215,5 +216,92 @@ test "whatever fails as a snapshot arrives, the old one or the new is installed,
       ("GET-PART 9 b 0", "PART 9 b 0 red"),
       ("GET-PART 9 b 1", "PART 9 b 1 blue"),
     ])
+  })
+}
+
+test "a member that fell behind takes a snapshot, trims and rejoins" {
+  with_server(() => {
+    // A member that fell behind can't trim.
+    expect_replies([
+      ("PREPARE-FROM 5 0", "PROMISED-FROM 5 0"),
+      ("ACCEPT 5 2 a", "ACCEPTED 5 2"),
+      ("ACCEPT 7 101 c", "ACCEPTED 7 101"),
+      ("LEARN 100 b", "LEARNED 100"),
+      ("SNAPSHOT", "NO-SNAPSHOT"),
+      ("TRIM 100", "REFUSED undecided 0"),
+    ])
+
+    // Two snapshots arrive for one slot, and an unfinished one counts for nothing.
+    expect_replies([
+      ("PUT-PART 100 s1 1 BB", "STORED 100 s1 1"),
+      ("PUT-PART 100 s2 0 XX", "STORED 100 s2 0"),
+      ("INSTALL 100 s1 2", "REFUSED missing 0"),
+      ("PUT-PART 100 s1 1 CC", "REFUSED conflict"),
+      ("GET-PART 100 s1 1", "REFUSED unknown"),
+      ("TRIM 100", "REFUSED undecided 0"),
+    ])
+
+    // One of them is finished after a kill.
+    kill()
+    start([])
+    expect_replies([
+      ("PUT-PART 100 s1 0 AA", "STORED 100 s1 0"),
+      ("INSTALL 100 s1 1", "REFUSED conflict"),
+      ("INSTALL 100 s1 2", "INSTALLED 100 s1 2"),
+      ("SNAPSHOT", "SNAPSHOT 100 s1 2"),
+      ("GET-PART 100 s1 1", "PART 100 s1 1 BB"),
+      ("GET-PART 100 s1 2", "REFUSED unknown"),
+      ("STATUS", "STATUS 0 0"),
+      ("HOLES 0", "HOLE 0 99\nUNDECIDED-FROM 101"),
+    ])
+
+    // Repeats succeed, and nothing alters the installed snapshot.
+    expect_replies([
+      ("INSTALL 100 s1 2", "INSTALLED 100 s1 2"),
+      ("PUT-PART 100 s1 0 AA", "STORED 100 s1 0"),
+      ("PUT-PART 100 s1 2 DD", "REFUSED conflict"),
+      ("INSTALL 100 s1 3", "REFUSED conflict"),
+      ("INSTALL 100 s2 1", "REFUSED superseded 100"),
+      ("PUT-PART 99 s3 0 Q", "REFUSED superseded 100"),
+    ])
+
+    // The member trims, and rejoins.
+    expect_replies([
+      ("TRIM 100", "TRIMMED 100"),
+      ("STATUS", "STATUS 100 101"),
+      ("PREPARE 9 2", "REFUSED trimmed 100"),
+      ("ACCEPT 4 500 x", "REFUSED stale 5"),
+      ("READ 100 101", "DECIDED 100 b\nVOTE 101 7 c\nEND"),
+      ("TRIM 101", "REFUSED uncovered 100"),
+      ("PUT-PART 99 s3 0 Q", "REFUSED trimmed 100"),
+    ])
+
+    // A snapshot far ahead replaces it.
+    expect_replies([
+      ("PUT-PART 1000000000000000 s4 0 ZZ", "STORED 1000000000000000 s4 0"),
+      ("INSTALL 1000000000000000 s4 1", "INSTALLED 1000000000000000 s4 1"),
+      ("GET-PART 100 s1 0", "REFUSED unknown"),
+      ("TRIM 1000000000000000", "TRIMMED 1000000000000000"),
+    ])
+
+    kill()
+    start([])
+    expect_replies([
+      ("STATUS", "STATUS 1000000000000000 1000000000000000"),
+      ("SNAPSHOT", "SNAPSHOT 1000000000000000 s4 1"),
+      ("ACCEPT 4 1000000000000000 x", "REFUSED stale 5"),
+    ])
+  })
+}
+
+test "when a trim races an install for an earlier slot, one of them is refused" {
+  with_server(() => {
+    expect_replies([("LEARN 0 x", "LEARNED 0"), ("PUT-PART 0 s 0 x", "STORED 0 s 0")])
+    replies = simulate(only: [], () => {
+      tasks.all(() => send("ann", "TRIM 1"), () => send("bo", "INSTALL 0 s 1"))
+    })
+
+    expect replies == ("TRIMMED 1", "REFUSED trimmed 1")
+      or replies == ("REFUSED uncovered 0", "INSTALLED 0 s 1")
   })
 }

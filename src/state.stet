@@ -22,7 +22,7 @@ pub type State {
   pub readonly standing_promises: store.Table<Slot, Ballot> = store.Table(),
 
   pub readonly first_kept: Slot = 0,           // Every slot before it has been trimmed.
-  pub readonly first_undecided: Boundary = 0,  // Every slot before it has been decided.
+  pub readonly first_undecided: Boundary = 0,  // Every slot before it is decided or trimmed.
 
   pub readonly installed: Snapshot? = none,  // Its parts are in files (parts.stet).
 }
@@ -274,8 +274,14 @@ fn State.is_decided(self, at: Boundary) -> Bool {
 // true if none are left to free. Only the first call for an `end` can be refused, so no other
 // request can stop a long trim partway.
 pub fn State.trim_toward(edit self, end: Slot, max_rows: Size) -> Bool fails Refusal {
-  claim succeeds == (end <= old @first_undecided)
-  claim if fails refusal and is_valid(old self) { says_undecided(old self, refusal, end) }
+  claim succeeds == (end <= ((old @installed)?.id.slot else old @first_undecided))
+  claim if fails refusal and is_valid(old self) {
+    match old @installed {
+      some(installed) => refusal is :uncovered(slot) and slot == installed.id.slot
+      none => says_undecided(old self, refusal, end)
+    }
+  }
+
   claim if succeeds {
     @first_kept == max(old @first_kept, end) and result == safety.has_freed_trimmed_rows(self)
   }
@@ -285,9 +291,14 @@ pub fn State.trim_toward(edit self, end: Slot, max_rows: Size) -> Bool fails Ref
   claim if fails { identical(self, old self) }
   claim if is_valid(old self) { is_safe_change(old self, self) }
 
-  if end > @first_undecided { fail Refusal.undecided(@first_undecided) }
+  match @installed {
+    some(installed) => if end > installed.id.slot { fail Refusal.uncovered(installed.id.slot) }
+    none => if end > @first_undecided { fail Refusal.undecided(@first_undecided) }
+  }
 
   @first_kept = max(@first_kept, end)
+  @first_undecided = max(@first_undecided, end)
+  while @is_decided(@first_undecided) { @first_undecided += 1 }
   if not @has_trimmed_rows() { return true }
 
   // A standing promise that began in the trimmed slots still covers those that are kept.

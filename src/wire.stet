@@ -120,5 +120,6 @@ pub spec fn refusal_line(refusal: Refusal) -> [u8] {
     :superseded(slot) => "REFUSED superseded {slot}\n"
     :missing(index) => "REFUSED missing {index}\n"
     :unknown => "REFUSED unknown\n"
+    :uncovered(slot) => "REFUSED uncovered {slot}\n"
   }
 }
