@@ -8,6 +8,7 @@ import tasks
 import server/listener
 import server/saved_state
 import ./parts { Parts }
+import ./snapshots
 import ./state { database }
 import ./talk
 
@@ -28,6 +29,7 @@ fn run_listener(address: net.Address, files: Parts) {
     port => Console.line("listening on {address.line_with_port(port)}"),
     connection => talk.handle_connection(edit connection, files),
     talk.send_goodbye,
+    background: () => snapshots.keep_discarding(files),
   )
   if not has_listened { tasks.quit(1) }
 }

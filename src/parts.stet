@@ -6,7 +6,7 @@ import codec
 import crc
 import error
 import io
-import ./paxos { PartIndex, SnapshotId, Value }
+import ./paxos { Name, PartIndex, Slot, Snapshot, SnapshotId, Value }
 
 const checksum_size = 8
 
@@ -17,6 +17,12 @@ pub fn Parts.new(take data: Path) -> Parts { Parts { data } }
 
 // A name may have a slash in it, or differ from another only in its case, so it's written in hex.
 fn Parts.folder(self, id: SnapshotId) -> Path { "{@data}/snapshot-{id.slot}-{codec.hex(id.name)}" }
+
+fn id_of_folder(folder_name: Str) -> SnapshotId? {
+  ["snapshot", slot, hex] = folder_name.split('-').list() else return none
+  name = try (try codec.from_hex(hex)).into_text()
+  SnapshotId { slot: try Slot.of(try slot.parse_digits(10)), name: try Name.of(name) }
+}
 
 fn checksum(id: SnapshotId, index: PartIndex, value: [u8]) -> Text {
   codec.hex(crc.crc32c(crc.crc32c(0, "{id.slot} {id.name} {index} "), value).be_bytes())
@@ -56,3 +62,14 @@ pub fn Parts.indexes(self, id: SnapshotId) -> Set<PartIndex> {
 // A save that was killed, or that failed, may leave a part that a power loss would take back. So
 // call this before you rely on a part that you found.
 pub fn Parts.sync(self, id: SnapshotId) { io.sync(@folder(id)) }
+
+// Removes every snapshot, finished or not, that the installed one supersedes.
+pub fn Parts.discard_superseded(self, installed: Snapshot) {
+  for name in io.list_names(@data) {
+    if id_of_folder(name) is some(id) and installed.supersedes(id) { @discard(id) }
+  }
+
+  io.sync(@data)  // This also covers what an earlier call removed before it failed.
+}
+
+fn Parts.discard(self, id: SnapshotId) { io.remove_tree(@folder(id), durable: false) }

@@ -1,5 +1,6 @@
 // Carries out the requests that involve both the store and the files of a snapshot's parts.
 import error
+import tasks
 import server/rules
 import server/slots
 import ./parts { Parts }
@@ -34,7 +35,10 @@ pub fn install(files: Parts, snapshot: Snapshot) {
 // An installed part never changes, so this needn't wait its turn.
 pub fn get_part(files: Parts, id: SnapshotId, index: PartIndex) -> Value {
   check_installed(id, index)
-  files.read(id, index) else fail lost_part(index)
+  files.read(id, index) else {
+    check_installed(id, index)  // It may have just been replaced and discarded.
+    fail lost_part(index)
+  }
 }
 
 fn check_installed(id: SnapshotId, index: PartIndex) {
@@ -43,6 +47,23 @@ fn check_installed(id: SnapshotId, index: PartIndex) {
 
 fn lost_part(index: PartIndex) -> error.Error {
   error.new(500, "part {index} of the installed snapshot is missing")
+}
+
+// Frees the disk space of superseded snapshots, after each install and each start, until it's
+// canceled. No request writes to those again, so this needn't wait its turn.
+pub fn keep_discarding(files: Parts) {
+  var done: Snapshot? = none
+  while tasks.sleep(1s) is :woke {
+    installed = database.state().installed else continue
+    if done == installed { continue }
+    files.discard_superseded(installed) catch e {
+      Log.line("can't discard a snapshot, and will try again in a minute: {e}")
+      _ = tasks.sleep(1m)
+      continue
+    }
+
+    done = installed
+  }
 }
 
 // The files aren't part of the store's changes, so this keeps them as `work` finds them.

@@ -1,8 +1,8 @@
 // These tests run the real main on a simulated network, disk and clock.
 import tasks
 import server/scenarios {
-  close, kill, power_loss, read_file, remove_file, set_disk_fault, start, wait, write_bytes,
-  write_file,
+  becomes_true, close, count_files_containing, kill, power_loss, read_file, remove_file,
+  set_disk_fault, start, wait, write_bytes, write_file,
 }
 import ./main { send, with_server }
 
@@ -303,5 +303,57 @@ test "when a trim races an install for an earlier slot, one of them is refused" 
 
     expect replies == ("TRIMMED 1", "REFUSED trimmed 1")
       or replies == ("REFUSED uncovered 0", "INSTALLED 0 s 1")
+  })
+}
+
+test "whatever fails, an install frees the disk of the snapshots that it supersedes, and no others" {
+  with_server(() => {
+    expect_replies([
+      ("PUT-PART 5 old 0 in-old", "STORED 5 old 0"),
+      ("INSTALL 5 old 1", "INSTALLED 5 old 1"),
+      ("PUT-PART 9 a/b-c 3 in-earlier", "STORED 9 a/b-c 3"),
+      ("PUT-PART 10 rival 0 in-rival", "STORED 10 rival 0"),
+      ("PUT-PART 10 new 0 in-new", "STORED 10 new 0"),
+      ("PUT-PART 11 later 0 in-later", "STORED 11 later 0"),
+    ])
+
+    superseded: [Str] = ["in-old", "in-earlier", "in-rival"]
+    wait(5s)
+    expect superseded.all(value => count_files_containing(value) == 1)
+    expect send("ann", "INSTALL 10 new 1") == "INSTALLED 10 new 1"
+    simulate(() => wait(2s))
+
+    wait(2m)
+    expect superseded.all(value => count_files_containing(value) == 0)
+    expect_replies([
+      ("GET-PART 10 new 0", "PART 10 new 0 in-new"),
+      ("PUT-PART 10 rival 0 other", "REFUSED superseded 10"),
+      ("INSTALL 11 later 1", "INSTALLED 11 later 1"),
+      ("GET-PART 11 later 0", "PART 11 later 0 in-later"),
+    ])
+  })
+}
+
+test "an install that can't be saved discards nothing, and a refusal comes before a full disk" {
+  with_server(() => {
+    expect_replies([
+      ("PUT-PART 5 old 0 red", "STORED 5 old 0"),
+      ("INSTALL 5 old 1", "INSTALLED 5 old 1"),
+      ("PUT-PART 9 new 0 blue", "STORED 9 new 0"),
+    ])
+
+    set_disk_fault(:full)
+    expect send("ann", "INSTALL 9 new 1") == "ERROR full"
+    wait(5s)
+    expect_replies([
+      ("GET-PART 5 old 0", "PART 5 old 0 red"),
+      ("INSTALL 9 new 2", "REFUSED missing 1"),
+      ("PUT-PART 4 new 0 x", "REFUSED superseded 5"),
+      ("TRIM 9", "REFUSED uncovered 5"),
+    ])
+
+    set_disk_fault(:ok)
+    wait(5s)
+    expect send("ann", "INSTALL 9 new 1") == "INSTALLED 9 new 1"
   })
 }
