@@ -466,10 +466,11 @@ test "the server agrees with a plain model, with a power failure after each run"
 // A generated list is seldom long enough to decide some slots, trim them and then go on.
 test "the server agrees with the model over a long run" (seed: u64) {
   set_time_limit(120s)
+  has_snapshots = each(false, true)
   with_server(() => {
     var rng = random.new(seed), plain = Model.new()
     for _ in 0..80 {
-      step = model.random_step(edit rng)
+      step = model.random_step(edit rng, has_snapshots)
       expect send("client", step.line()) == plain.reply(step)
     }
   })
@@ -477,9 +478,10 @@ test "the server agrees with the model over a long run" (seed: u64) {
 
 test "requests that are sent without waiting are run and answered in order" (seed: u64) {
   set_time_limit(120s)
+  has_snapshots = each(false, true)
   with_server(() => {
     var rng = random.new(seed), plain = Model.new()
-    steps = List.filled_by(30, _ => model.random_step(edit rng))
+    steps = List.filled_by(30, _ => model.random_step(edit rng, has_snapshots))
     expected = steps.map(step => "{plain.reply(step)}\n").join("")
     requests = steps.map(step => "{step.line()}\n").join("")
     expect write_bytes("client", requests, 10s).bytes() == expected
@@ -490,10 +492,12 @@ test "the replies to clients that race are the model's, for some order of their 
   seed: u64,
 ) {
   set_time_limit(120s)
+  has_snapshots = each(false, true)
   with_server(() => {
     set_disk_fault(:slow(20ms))  // so that requests arrive while others are being synced
     var rng = random.new(seed)
-    scripts = List.filled_by(3, _ => List.filled_by(10, _ => model.random_step(edit rng)))
+    scripts =
+      List.filled_by(3, _ => List.filled_by(10, _ => model.random_step(edit rng, has_snapshots)))
     pace = concurrency_check.Timing { gaps: [0s, 5ms, 30ms] }
     calls = tasks.map_index(3, client => scripts[client].map(step => {
       concurrency_check.call(step, pace, asked => send("client-{client}", asked.line()))

@@ -7,7 +7,8 @@ const slot_count = 6
 
 pub type FewSlots = Int where 0 <= it < slot_count - 1
 pub type FewBallots = Int where 0 <= it <= 5
-pub type Color = red | blue
+pub type FewParts = Int where 0 <= it <= 2
+pub type Color = red | blue  // a value, or a snapshot's name
 
 pub type Step =
   | prepare(FewBallots, FewSlots)
@@ -18,8 +19,14 @@ pub type Step =
   | holes(FewSlots)
   | trim(FewSlots)
   | status
+  | put_part(FewSlots, Color, FewParts, Color)
+  | install(FewSlots, Color, last_index: FewParts)
+  | snapshot
+  | get_part(FewSlots, Color, FewParts)
 
-pub fn random_step(edit rng: random.Rng) -> Step {
+pub fn random_step(edit rng: random.Rng, has_snapshots: Bool) -> Step {
+  if has_snapshots and rng.below(2) == 0 { return random_snapshot_step(edit rng) }
+
   ballot: FewBallots = rng.below(6)
   slot: FewSlots = rng.below(slot_count - 1)
   color: Color = if rng.below(2) == 0 { :red } else { :blue }
@@ -35,6 +42,19 @@ pub fn random_step(edit rng: random.Rng) -> Step {
   }
 }
 
+// Most have the same name and a low index, so that a short run finishes some snapshots.
+fn random_snapshot_step(edit rng: random.Rng) -> Step {
+  slot: FewSlots = rng.below(slot_count - 1)
+  name: Color = if rng.below(4) > 0 { :red } else { :blue }
+  index: FewParts = if rng.below(2) == 0 { 0 } else { rng.below(3) }
+  match rng.below(10) {
+    0..=3 => :put_part(slot, name, index, if rng.below(3) > 0 { :red } else { :blue })
+    4..=6 => :install(slot, name, index)
+    7 | 8 => :get_part(slot, name, index)
+    else => :snapshot
+  }
+}
+
 pub fn Step.line(self) -> Text {
   match self {
     :prepare(ballot, slot) => "PREPARE {ballot} {slot}"
@@ -45,12 +65,24 @@ pub fn Step.line(self) -> Text {
     :holes(first) => "HOLES {first}"
     :trim(end) => "TRIM {end}"
     :status => "STATUS"
+    :put_part(slot, name, index, color) => "PUT-PART {slot} {name.name} {index} {color.name}"
+    :install(slot, name, last_index) => "INSTALL {slot} {name.name} {last_index + 1}"
+    :snapshot => "SNAPSHOT"
+    :get_part(slot, name, index) => "GET-PART {slot} {name.name} {index}"
   }
 }
 
 data Cell { promised: Int = 0, vote: (Int, Color)? = none, decision: Color? = none }
 
-pub type Model { cells: List<Cell>, first_kept: Int }
+data Installed { slot: Int, name: Color, values: List<Color> }
+
+pub type Model {
+  cells: List<Cell>,
+  first_kept: Int,
+  parts: Map<(Int, Color, Int), Color> = Map(),
+  installed: Installed? = none,
+}
+
 pub Model is Equal
 
 pub fn Model.new() -> Model {
@@ -60,6 +92,13 @@ pub fn Model.new() -> Model {
 pub fn Model.reply(edit self, step: Step) -> Text {
   if lowest_slot(step) is some(slot) and slot < @first_kept {
     return "REFUSED trimmed {@first_kept}"
+  }
+
+  if step is :put_part(slot, name, _, _) | :install(slot, name, _)
+      and @installed is some(installed) {
+    if slot < installed.slot or (slot == installed.slot and name != installed.name) {
+      return "REFUSED superseded {installed.slot}"
+    }
   }
 
   match step {
@@ -75,12 +114,60 @@ pub fn Model.reply(edit self, step: Step) -> Text {
     :list(one, other) => "{@report(min(one, other), max(one, other))}END"
     :holes(first) => @holes(first)
     :trim(end) => {
-      if @first_undecided() < end { return "REFUSED undecided {@first_undecided()}" }
+      if @installed is some(installed) {
+        if installed.slot < end { return "REFUSED uncovered {installed.slot}" }
+      } else if @first_undecided() < end {
+        return "REFUSED undecided {@first_undecided()}"
+      }
+
       @first_kept = max(@first_kept, end)
       "TRIMMED {end}"
     }
     :status => "STATUS {@first_kept} {@first_undecided()}"
+    :put_part(slot, name, index, color) => {
+      if (@parts.get((slot, name, index)) else color) != color { return "REFUSED conflict" }
+      if @installed_values(slot, name) is some(values) and index >= values.size {
+        return "REFUSED conflict"
+      }
+
+      @parts[(slot, name, index)] = color
+      "STORED {slot} {name.name} {index}"
+    }
+    :install(slot, name, last_index) => @install(slot, name, last_index + 1)
+    :snapshot => {
+      installed = @installed else return "NO-SNAPSHOT"
+      "SNAPSHOT {installed.slot} {installed.name.name} {installed.values.size}"
+    }
+    :get_part(slot, name, index) => {
+      values = @installed_values(slot, name) else return "REFUSED unknown"
+      color = values.get(index) else return "REFUSED unknown"
+      "PART {slot} {name.name} {index} {color.name}"
+    }
   }
+}
+
+fn Model.installed_values(self, slot: Int, name: Color) -> List<Color>? {
+  installed = try @installed
+  if (installed.slot, installed.name) == (slot, name) { installed.values } else { none }
+}
+
+fn Model.install(edit self, slot: Int, name: Color, count: Int) -> Text {
+  if @parts.any((key, _) => key.0 == slot and key.1 == name and key.2 >= count) {
+    return "REFUSED conflict"
+  }
+
+  if @installed_values(slot, name) is some(values) and count > values.size {
+    return "REFUSED conflict"
+  }
+
+  var values = List<Color>()
+  for index in 0..count {
+    color = @parts.get((slot, name, index)) else return "REFUSED missing {index}"
+    values.push(color)
+  }
+
+  @installed = Installed { slot, name, values }
+  "INSTALLED {slot} {name.name} {count}"
 }
 
 fn lowest_slot(step: Step) -> Int? {
@@ -89,9 +176,11 @@ fn lowest_slot(step: Step) -> Int? {
       | :prepare_from(_, slot)
       | :accept(_, slot, _)
       | :learn(slot, _)
-      | :holes(slot) => slot
+      | :holes(slot)
+      | :put_part(slot, _, _, _)
+      | :install(slot, _, _) => slot
     :list(one, other) => min(one, other)
-    :trim(_) | :status => none
+    :trim(_) | :status | :snapshot | :get_part(_, _, _) => none
   }
 }
 
@@ -126,7 +215,9 @@ fn Model.report(self, first: Int, last: Int) -> Text {
 }
 
 fn Model.first_undecided(self) -> Int {
-  @cells.find_where(cell => cell.decision is none) else panic("the last slot is never decided")
+  offset = @cells[@first_kept..].find_where(cell => cell.decision is none)
+    else panic("the last slot is never decided")
+  @first_kept + offset
 }
 
 fn Model.holes(self, first: Int) -> Text {
