@@ -22,6 +22,9 @@ const rows_per_trim = 5_000  // A long trim is made in steps, since other writer
 // Enough for a vote and a decision, and for the copies that are made while they're saved.
 const room_for_oldest_slot = 8 * paxos.max_value_size
 
+// Enough for a part to pass through a full server, while a crowd of others wait their turn.
+const room_for_parts = 8 * paxos.max_value_size
+
 pub const options: listener.Options = listener.Options {
   idle_timeout: 10m,
   request_read_timeout: 60s,
@@ -195,7 +198,8 @@ fn change_at<T: Copy + Owned>(
   slot: Slot,
   apply: pure fn(edit State) -> T fails Refusal uses nothing,
 ) -> T {
-  if slot > database.state().first_kept and not config.has_memory_for_growth(room_for_oldest_slot) {
+  if slot > database.state().first_kept
+      and not config.has_memory_for_growth(room_for_oldest_slot + room_for_parts) {
     // A refusal comes before a lack of room, so try the request on a copy, which shares its rows.
     // Trying it in a change would make it wait, and many waiting values would use up the rest.
     var scratch = copy database.state().value

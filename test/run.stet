@@ -2,6 +2,7 @@
 //
 // It runs in an empty folder, with the program's path in PROGRAM and a free port in PORT.
 import exec
+import io
 import net
 import settings
 import tasks
@@ -45,7 +46,7 @@ fn with_client(work: fn(edit listener.Connection) fails listener.EndReason) {
 }
 
 fn receive(edit client: listener.Connection) -> Text {
-  client.read_line(max_value_size + 64).utf8_lossy()
+  client.read_line(max_value_size + 128).utf8_lossy()
 }
 
 fn expect_lines(edit client: listener.Connection, lines: [Text]) {
@@ -235,6 +236,78 @@ fn check_a_full_server_answers_a_crowd_of_any_kind() {
   stop_server(server)
 }
 
+fn part(index: Int, size: Int) -> Text { "{index}-".repeat(size).first_bytes(size) }
+
+// That many clients send the parts of a snapshot, and then read them back once it's installed.
+fn pass_snapshot(id: Str, count: Int, size: Int, clients: Int) {
+  _ = tasks.map_index(clients, number => with_client(client => {
+    for index in number..count by clients {
+      expect_reply(edit client, "PUT-PART {id} {index} {part(index, size)}", [
+        "STORED {id} {index}",
+      ])
+    }
+  }))
+
+  with_client(client => {
+    expect_reply(edit client, "INSTALL {id} {count}", ["INSTALLED {id} {count}"])
+  })
+
+  _ = tasks.map_index(clients, number => with_client(client => {
+    for index in number..count by clients {
+      expect_reply(edit client, "GET-PART {id} {index}", ["PART {id} {index} {part(index, size)}"])
+    }
+  }))
+}
+
+// Waits for the background work to leave just this many snapshots in the folder.
+fn expect_snapshot_folders(folder: Path, count: Int) {
+  for _ in 0..300 {
+    if io.list_names(folder).count(name => name.starts_with("snapshot-")) == count { return }
+    _ = tasks.sleep(100ms)
+  }
+
+  panic("the superseded snapshots weren't discarded")
+}
+
+// The member's memory is full of votes behind a hole. One snapshot has the most parts, and the
+// others are each larger than the memory limit.
+fn check_a_full_member_rejoins() {
+  server = start_server("rejoin", limit: "64M")
+  value = "x".repeat(max_value_size)
+  with_client(
+    client => for slot in 1..far_slot {
+      client.send("ACCEPT 5 {slot} {value}\n")
+      reply = receive(edit client)
+      if reply == "ERROR full" { break }
+      if reply != "ACCEPTED 5 {slot}" { panic("ACCEPT {slot} got {reply}") }
+    }
+  )
+
+  pass_snapshot("{far_slot} many", count: 4096, size: 4000, clients: crowd_size)
+  pass_snapshot("{far_slot + 1} crowd", count: 280, size: max_value_size, clients: crowd_size)
+  pass_snapshot("2000000000000000 big", count: 800, size: max_value_size, clients: 1)
+  expect_snapshot_folders("rejoin", 1)
+
+  last_part = "999999999999999999 {"n".repeat(64)} 4095"
+  with_client(client => {
+    expect_reply(edit client, "PUT-PART {last_part} {value}", ["STORED {last_part}"])
+    expect_reply(edit client, "ACCEPT 5 2000000000000001 y", ["ERROR full"])
+    expect_reply(edit client, "TRIM 2000000000000000", ["TRIMMED 2000000000000000"])
+    expect_reply(edit client, "ACCEPT 5 2000000000000001 y", ["ACCEPTED 5 2000000000000001"])
+  })
+
+  for request in [
+    "PUT-PART 7 s 4096 x",
+    "INSTALL 7 s 0",
+    "INSTALL 7 s 4097",
+    "PUT-PART 7 {"n".repeat(65)} 0 x",
+  ] {
+    with_client(client => expect_reply(edit client, request, ["ERROR syntax"]))
+  }
+
+  stop_server(server)
+}
+
 fn check_a_client_that_does_not_fit_is_told_so() {
   server = start_server("busy", limit: "64M")
   var sockets = List<net.Conn>()
@@ -263,6 +336,7 @@ fn main() {
   check_a_full_server_can_make_room()
   check_a_full_server_answers_a_crowd_of_any_kind()
   check_a_full_server_lists_every_hole()
+  check_a_full_member_rejoins()
   check_a_long_log_survives_a_kill()
   check_a_client_that_does_not_fit_is_told_so()
   check_two_servers_cannot_share_a_folder()
