@@ -7,6 +7,7 @@ import crc
 import error
 import io
 import ./paxos { Name, PartIndex, Slot, Snapshot, SnapshotId, Value }
+import ./safety
 
 const checksum_size = 8
 
@@ -30,6 +31,8 @@ fn checksum(id: SnapshotId, index: PartIndex, value: [u8]) -> Text {
 
 // Returns once the part is on disk. It fails if the part is already there.
 pub fn Parts.save(self, id: SnapshotId, index: PartIndex, value: Value) {
+  claim if succeeds { io.make_folders returned _ and io.save_new returned _ }
+
   io.make_folders(@folder(id))
   io.save_new("{@folder(id)}/{index}", concat([checksum(id, index, value), value]))
 }
@@ -61,10 +64,16 @@ pub fn Parts.indexes(self, id: SnapshotId) -> Set<PartIndex> {
 
 // A save that was killed, or that failed, may leave a part that a power loss would take back. So
 // call this before you rely on a part that you found.
-pub fn Parts.sync(self, id: SnapshotId) { io.sync(@folder(id)) }
+pub fn Parts.sync(self, id: SnapshotId) {
+  claim if succeeds { io.sync returned _ }
+
+  io.sync(@folder(id))
+}
 
 // Removes every snapshot, finished or not, that the installed one supersedes.
 pub fn Parts.discard_superseded(self, installed: Snapshot) {
+  claim before Parts.discard(_, id) { safety.is_superseded(id, installed) }
+
   for name in io.list_names(@data) {
     if id_of_folder(name) is some(id) and installed.supersedes(id) { @discard(id) }
   }

@@ -1,6 +1,6 @@
 // What every change to the acceptor has to preserve, and what each refusal means, in terms of the
 // stored rows alone. Only claims use these, and they call none of the code that they judge.
-import ./paxos { Ballot, Hole, Refusal, Slot, Value, Vote }
+import ./paxos { Ballot, Hole, PartIndex, Refusal, Slot, Snapshot, SnapshotId, Value, Vote }
 import ./state { State }
 
 pub spec fn vote_in(state: State, slot: Slot) -> Vote? { state.entries.row(slot)?.vote }
@@ -27,6 +27,34 @@ pub spec fn is_promised(state: State, slot: Slot, ballot: Ballot) -> Bool {
 
 pub spec fn is_in_a_hole(holes: [Hole], slot: Slot) -> Bool {
   any hole in holes { hole.first <= slot <= hole.last }
+}
+
+// ## Snapshots
+
+// How many parts this snapshot has, if it's the installed one.
+pub spec fn installed_count(state: State, id: SnapshotId) -> Int? {
+  if state.installed is some(installed) and installed.id == id { installed.count } else { none }
+}
+
+pub spec fn is_superseded(id: SnapshotId, by: Snapshot) -> Bool {
+  id.slot < by.id.slot or (id.slot == by.id.slot and id.name != by.id.name)
+}
+
+pub spec fn is_wanted(state: State, id: SnapshotId) -> Bool {
+  id.slot >= state.first_kept
+    and if state.installed is some(installed) { not is_superseded(id, installed) }
+}
+
+// Whether an install would leave out a saved part, or change the installed snapshot's count.
+pub spec fn is_in_conflict(state: State, snapshot: Snapshot, saved: Set<PartIndex>) -> Bool {
+  (any index: PartIndex { saved.has(index) and index >= snapshot.count })
+    or (installed_count(state, snapshot.id) is some(count) and count != snapshot.count)
+}
+
+pub spec fn has_parts_before(saved: Set<PartIndex>, end: Int) -> Bool {
+  every index: PartIndex {
+    if index < end { saved.has(index) }
+  }
 }
 
 // ## Valid states
@@ -130,6 +158,13 @@ pub spec fn is_safe_change(before: State, after: State) -> Bool {
     and adds_no_trimmed_rows(before, after)
 }
 
+// The harm to rule out: discarding the parts of a snapshot that's installed, or ever will be.
+pub proof fn superseded_is_for_good(before: State, after: State, id: SnapshotId) {
+  require is_safe_change(before, after)
+  require before.installed is some(installed) and is_superseded(id, installed)
+  claim after.installed is some(installed) and is_superseded(id, installed) and installed.id != id
+}
+
 // ## Changing nothing else
 // A safe change could still do more than it was asked to. These say what it leaves alone, among the
 // slots that are kept.
@@ -208,4 +243,17 @@ pub spec fn says_undecided(state: State, refusal: Refusal, end: Slot) -> Bool {
     and every slot: Slot {
       if state.first_kept <= slot < hole { decision_in(state, slot) is not none }
     }
+}
+
+// A snapshot that isn't wanted is told that it's trimmed, or else which slot supersedes it.
+pub spec fn says_unwanted(state: State, refusal: Refusal, id: SnapshotId) -> Bool {
+  if id.slot < state.first_kept {
+    says_trimmed(state, refusal)
+  } else {
+    refusal is :superseded(slot) and state.installed?.id.slot == slot
+  }
+}
+
+pub spec fn says_missing(refusal: Refusal, saved: Set<PartIndex>) -> Bool {
+  refusal is :missing(index) and not saved.has(index) and has_parts_before(saved, index)
 }

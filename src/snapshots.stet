@@ -2,6 +2,7 @@
 import error
 import tasks
 import server/rules
+import server/saved_state { Database }
 import server/slots
 import ./parts { Parts }
 import ./paxos { PartIndex, Refusal, Snapshot, SnapshotId, Value }
@@ -9,6 +10,18 @@ import ./state { database, State }
 
 // Returns once the part is on disk.
 pub fn put_part(files: Parts, id: SnapshotId, index: PartIndex, value: Value) {
+  claim if succeeds {
+    State.admit_part(_, id, index) returned _
+      and (Parts.save(_, id, index, value) returned _
+        or (Parts.read(_, id, index) returned some(value) and Parts.sync(_, id) returned _))
+  }
+
+  // Nothing else is saved, and nothing is ever added to the installed snapshot.
+  claim before Parts.save(_, its_id, its_index, its_value) {
+    (its_id, its_index, its_value) == (id, index, value)
+      and State.admit_part(_, id, index) returned false
+  }
+
   one_at_a_time(() => {
     // This edits nothing, but as a change it waits for the earlier ones to reach the disk.
     is_installed = change(state => state.admit_part(id, index))
@@ -25,6 +38,18 @@ pub fn put_part(files: Parts, id: SnapshotId, index: PartIndex, value: Value) {
 
 // One change to the store installs it, so a crash leaves the old snapshot or the new.
 pub fn install(files: Parts, snapshot: Snapshot) {
+  claim if succeeds {
+    Database.change returned _ and State.install(_, snapshot) returned _
+  }
+
+  claim before State.install(_, its_snapshot, saved) {
+    its_snapshot == snapshot
+      and Parts.sync(_, snapshot.id) returned _
+      and any Parts.indexes(_, id) returned listed {
+        id == snapshot.id and identical(listed, saved)
+      }
+  }
+
   one_at_a_time(() => {
     saved = files.indexes(snapshot.id)
     files.sync(snapshot.id)
@@ -34,6 +59,11 @@ pub fn install(files: Parts, snapshot: Snapshot) {
 
 // An installed part never changes, so this needn't wait its turn.
 pub fn get_part(files: Parts, id: SnapshotId, index: PartIndex) -> Value {
+  claim if succeeds {
+    State.has_installed_part(_, id, index) returned true
+      and Parts.read(_, id, index) returned some(result)
+  }
+
   check_installed(id, index)
   files.read(id, index) else {
     check_installed(id, index)  // It may have just been replaced and discarded.
@@ -52,6 +82,10 @@ fn lost_part(index: PartIndex) -> error.Error {
 // Frees the disk space of superseded snapshots, after each install and each start, until it's
 // canceled. No request writes to those again, so this needn't wait its turn.
 pub fn keep_discarding(files: Parts) {
+  claim before Parts.discard_superseded(_, installed) {
+    any Database<State>.state returned saved { saved.installed == installed }
+  }
+
   var done: Snapshot? = none
   while tasks.sleep(1s) is :woke {
     installed = database.state().installed else continue

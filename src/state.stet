@@ -5,9 +5,9 @@ import ./paxos {
   Ballot, Boundary, Entry, PartIndex, Refusal, Slot, Snapshot, SnapshotId, Value, Vote,
 }
 import ./safety {
-  decides_only, decision_in, is_open, is_promised, is_safe_change, is_valid, promises_just,
-  says_stale, says_trimmed, says_undecided, same_decisions, same_promises, same_votes, vote_in,
-  votes_only_in,
+  decides_only, decision_in, installed_count, is_in_conflict, is_open, is_promised, is_safe_change,
+  is_valid, is_wanted, says_unwanted, promises_just, says_stale, says_trimmed, says_undecided,
+  same_decisions, same_promises, same_votes, vote_in, votes_only_in,
 }
 
 pub type Entries = store.Table<Slot, Entry>
@@ -146,6 +146,7 @@ pub fn State.prepare(edit self, ballot: Ballot, slot: Slot) -> Entry fails Refus
   claim same_votes(old self, self)
     and same_decisions(old self, self)
     and @first_kept == old @first_kept
+  claim @installed == old @installed
   claim if fails { identical(self, old self) }
   claim if is_valid(old self) { is_safe_change(old self, self) }
 
@@ -184,6 +185,7 @@ pub fn State.prepare_from(edit self, ballot: Ballot, first: Slot) -> Entries fai
   claim same_votes(old self, self)
     and same_decisions(old self, self)
     and @first_kept == old @first_kept
+  claim @installed == old @installed
   claim if fails { identical(self, old self) }
   claim if is_valid(old self) { is_safe_change(old self, self) }
 
@@ -231,6 +233,7 @@ pub fn State.accept(edit self, ballot: Ballot, slot: Slot, value: Value) fails R
   claim votes_only_in(old self, self, slot)
     and same_decisions(old self, self)
     and @first_kept == old @first_kept
+  claim @installed == old @installed
   claim if fails { identical(self, old self) }
   claim if is_valid(old self) { is_safe_change(old self, self) }
 
@@ -253,6 +256,7 @@ pub fn State.learn(edit self, slot: Slot, value: Value) fails Refusal {
   claim if succeeds { decision_in(self, slot) == value }
   claim decides_only(old self, self, slot) and @first_kept == old @first_kept
   claim same_promises(old self, self) and same_votes(old self, self)
+  claim @installed == old @installed
   claim if fails { identical(self, old self) }
   claim if is_valid(old self) { is_safe_change(old self, self) }
 
@@ -288,6 +292,7 @@ pub fn State.trim_toward(edit self, end: Slot, max_rows: Size) -> Bool fails Ref
 
   claim if is_valid(old self) { same_promises(old self, self) }
   claim same_votes(old self, self) and same_decisions(old self, self)
+  claim @installed == old @installed
   claim if fails { identical(self, old self) }
   claim if is_valid(old self) { is_safe_change(old self, self) }
 
@@ -318,6 +323,8 @@ fn State.has_trimmed_rows(self) -> Bool {
 // ## Snapshots
 
 pub fn State.has_installed_part(self, id: SnapshotId, index: PartIndex) -> Bool {
+  claim result == (installed_count(self, id) is some(count) and index < count)
+
   @installed is some(installed) and installed.id == id and index < installed.count
 }
 
@@ -332,6 +339,14 @@ fn State.check_wanted(self, id: SnapshotId) fails Refusal {
 // Refuses a part that this state rules out, whatever its value. Returns true if it's one of the
 // installed snapshot's.
 pub fn State.admit_part(self, id: SnapshotId, index: PartIndex) -> Bool fails Refusal {
+  claim succeeds
+    == (is_wanted(self, id) and if installed_count(self, id) is some(count) { index < count })
+  claim if fails refusal {
+    if is_wanted(self, id) { refusal is :conflict } else { says_unwanted(self, refusal, id) }
+  }
+
+  claim if succeeds { result == (installed_count(self, id) is not none) }
+
   @check_wanted(id)
   installed = @installed else return false
   if installed.id != id { return false }
@@ -342,6 +357,29 @@ pub fn State.admit_part(self, id: SnapshotId, index: PartIndex) -> Bool fails Re
 // Installs the snapshot if `saved`, the indexes of its parts that are on disk, is just what it
 // needs.
 pub fn State.install(edit self, snapshot: Snapshot, saved: Set<PartIndex>) fails Refusal {
+  claim succeeds
+    == (is_wanted(old self, snapshot.id)
+      and not is_in_conflict(old self, snapshot, saved)
+      and safety.has_parts_before(saved, snapshot.count))
+  claim if fails refusal {
+    if not is_wanted(old self, snapshot.id) {
+      says_unwanted(old self, refusal, snapshot.id)
+    } else if is_in_conflict(old self, snapshot, saved) {
+      refusal is :conflict
+    } else {
+      safety.says_missing(refusal, saved)
+    }
+  }
+
+  // The harm to rule out: a snapshot that lacks a part, or that drops one that was confirmed.
+  claim if succeeds {
+    every index: PartIndex { saved.has(index) == (index < snapshot.count) }
+  }
+
+  claim if succeeds { identical(self, State { ..old self, installed: snapshot }) }
+  claim if fails { identical(self, old self) }
+  claim if is_valid(old self) { is_safe_change(old self, self) }
+
   @check_wanted(snapshot.id)
   if @installed is some(installed) and installed.id == snapshot.id and installed != snapshot {
     fail Refusal.conflict

@@ -131,6 +131,8 @@ fn answer(edit connection: listener.Connection, files: Parts, request: Request) 
   claim before State.accept(_, ballot, slot, value) { request == :accept(ballot, slot, value) }
   claim before State.learn(_, slot, value) { request == :learn(slot, value) }
   claim before State.trim_toward(_, end, _) { request == :trim(end) }
+  claim before snapshots.install(_, snapshot) { request == :install(snapshot) }
+  claim before snapshots.put_part(_, id, index, value) { request == :put_part(id, index, value) }
 
   var reply = Reply()
   last_line = match request {
