@@ -350,6 +350,8 @@ test "an install that can't be saved discards nothing, and a refusal comes befor
       ("INSTALL 9 new 2", "REFUSED missing 1"),
       ("PUT-PART 4 new 0 x", "REFUSED superseded 5"),
       ("TRIM 9", "REFUSED uncovered 5"),
+      ("INSTALL 5 old 1", "INSTALLED 5 old 1"),  // These have nothing to write.
+      ("TRIM 0", "TRIMMED 0"),
     ])
 
     set_disk_fault(:ok)
