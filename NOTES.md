@@ -24,7 +24,7 @@
 - A trim of slots that are already trimmed succeeds, and changes no slot.
 - `PUT-PART` and `INSTALL` run one at a time, across all connections. Other requests don't wait for them.
 - The disk space of a discarded snapshot is freed in the background, starting within a second of the install, or of the next start.
-- A part that was damaged or lost on the disk gets `ERROR storage` when it's read or sent again. If it belongs to the installed snapshot, only installing a later one mends that.
+- A part that was damaged on the disk gets `ERROR storage` when it's read or sent again, and so does a lost part of the installed snapshot. `INSTALL` and startup don't read the parts, so they don't notice damage. To mend it, install a later snapshot.
 - A `READ` whose last slot comes before its first isn't a request, so it gets `ERROR syntax`.
 - A report shows the slots as they were when its request took effect, however slowly it's read.
 - A connection is closed after 10 minutes of silence, if a request takes over a minute to arrive, or if none of a reply is read for a minute.

@@ -53,12 +53,12 @@ pub fn Snapshot.supersedes(self, other: SnapshotId) -> Bool {
 
 // Why the acceptor said no. A refused request changes nothing.
 pub type Refusal =
-  | stale(promised: Ballot)  // A higher ballot has been promised.
-  | conflict  // This ballot's vote, or a snapshot's parts, are already different.
-  | decided  // The slot has been decided with another value.
+  | stale(promised: Ballot)    // A higher ballot has been promised.
+  | conflict                   // It contradicts this ballot's vote, or a snapshot's parts.
+  | decided                    // The slot has been decided with another value.
   | trimmed(first_kept: Slot)  // The request reaches into history that's gone.
-  | undecided(slot: Slot)  // A trim would remove this slot, which isn't known to be decided.
-  | superseded(slot: Slot)  // The installed snapshot, which is for this slot, rules that one out.
+  | undecided(slot: Slot)      // A trim would remove this slot, which isn't known to be decided.
+  | superseded(slot: Slot)     // The installed snapshot, for this slot, rules that one out.
   | missing(index: PartIndex)  // An install lacks this part.
-  | unknown  // That isn't a part of the installed snapshot.
-  | uncovered(slot: Slot)  // A trim would go past the installed snapshot, which is for this slot.
+  | unknown                    // That isn't a part of the installed snapshot.
+  | uncovered(slot: Slot)      // A trim would pass the installed snapshot, for this slot.
