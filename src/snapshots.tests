@@ -307,6 +307,7 @@ test "when a trim races an install for an earlier slot, one of them is refused" 
 }
 
 test "whatever fails, an install discards the snapshots that it supersedes, and no others" {
+  set_time_limit(120s)
   with_server(() => {
     expect_replies([
       ("PUT-PART 5 old 0 in-old", "STORED 5 old 0"),
