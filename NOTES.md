@@ -1,20 +1,20 @@
 # Notes
 
 ## Open questions
-- **Should an abandoned snapshot expire?** Only an install discards an unfinished snapshot, so parts that were sent for a slot far ahead stay on the disk until the service gets there. The alternative is a time limit, or a request to drop one, which would take back parts that were confirmed.
+- **Is it right that the installed snapshot can't be dropped?** The ticket for `DROP` makes no exception for it, but removing its parts would break rules 11 and 12, and they may be all that's left of the trimmed slots. So that `DROP` gets `REFUSED conflict`, and changes nothing. To be rid of the snapshot, install a later one.
 
 ## What must always hold
 1. A ballot lower than one that was promised for a slot is never accepted there, even after a restart.
 2. A promise reports the latest accepted value for every slot that it covers.
 3. A trimmed slot is never presented as empty.
-4. What the server has confirmed is on disk: no crash takes back a promise, a vote, a decision, a trim, a part or an install.
+4. What the server has confirmed is on disk: no crash takes back a promise, a vote, a decision, a trim, a part, an install or a drop.
 5. A decision never changes, and one ballot never gets votes for two values in a slot.
 6. A slot is only trimmed if it's decided or the installed snapshot covers it.
 7. A new leader is told of every hole, and of no slot that's known to be decided.
-8. A request changes only what it asked for.
+8. A request changes only what it asked for. So a drop leaves alone every promise, vote and decision, and every part that's saved under another slot or name.
 9. A proposer can act on a refusal's number: the highest promise in its way, the first slot that's kept, the first that's undecided, the installed snapshot's slot, or the lowest missing part.
 10. Nothing that follows a bad line on a connection is run. That's all that stops a web page from having a browser send requests.
-11. An installed snapshot is whole, and is exactly the parts sent under its slot and name, whatever crashes or races.
+11. An installed snapshot is whole, and is exactly the parts sent under its slot and name since they were last dropped, whatever crashes or races.
 12. Once there's a snapshot, it and the kept slots leave no gap, and its slot never goes down.
 
 ## Other rules
@@ -22,9 +22,11 @@
 - When memory is short, a request of over 16 KiB waits its turn. So does a change to one slot that holds more than that, and a `GET-PART` that has a part to send. If the wait is too long, or a line stops arriving partway, it gets `ERROR busy`. A client that then reads none of such a reply for 2 s is disconnected.
 - A trim takes effect all at once, and then frees its slots' memory in steps of 5,000. If it isn't confirmed, it may have left some for the next trim to free.
 - A trim of slots that are already trimmed succeeds, and changes no slot.
-- `PUT-PART` and `INSTALL` run one at a time, across all connections. Other requests don't wait for them.
-- The disk space of a discarded snapshot is freed in the background, starting within a second of the install, or of the next start.
-- A part that was damaged on the disk gets `ERROR storage` when it's read or sent again, and so does a lost part of the installed snapshot. `INSTALL` and startup don't read the parts, so they don't notice damage. To mend it, install a later snapshot.
+- `PUT-PART`, `INSTALL` and `DROP` run one at a time, across all connections. Other requests don't wait for them.
+- The disk space of a discarded snapshot is freed in the background, starting within a second of the install, or of the next start. A `DROP` of a superseded snapshot succeeds, and leaves its space to be freed in that way.
+- Any other drop takes effect all at once, and frees its disk space before it's confirmed. If it isn't confirmed, it has removed all of the parts or none, and may have left their space for the next such drop, or the next start, to free.
+- An abandoned snapshot doesn't expire. It stays until it's dropped or superseded.
+- A part that was damaged on the disk gets `ERROR storage` when it's read or sent again, and so does a lost part of the installed snapshot. `INSTALL` and startup don't read the parts, so they don't notice damage. To mend it, drop the snapshot and send it again, or if it's installed, install a later one.
 - A `READ` whose last slot comes before its first isn't a request, so it gets `ERROR syntax`.
 - A report shows the slots as they were when its request took effect, however slowly it's read.
 - A connection is closed after 10 minutes of silence, if a request takes over a minute to arrive, or if none of a reply is read for a minute.
