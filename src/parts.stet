@@ -19,6 +19,9 @@ pub fn Parts.new(take data: Path) -> Parts { Parts { data } }
 // A name may have a slash in it, or differ from another only in its case, so it's written in hex.
 fn Parts.folder(self, id: SnapshotId) -> Path { "{@data}/snapshot-{id.slot}-{codec.hex(id.name)}" }
 
+// Where a dropped snapshot's folder goes while its files are removed.
+fn Parts.dropped_folder(self) -> Path { "{@data}/dropped" }
+
 fn id_of_folder(folder_name: Str) -> SnapshotId? {
   ["snapshot", slot, hex] = folder_name.split('-').list() else return none
   name = try (try codec.from_hex(hex)).into_text()
@@ -68,6 +71,25 @@ pub fn Parts.sync(self, id: SnapshotId) {
   claim if succeeds { io.sync returned _ }
 
   io.sync(@folder(id))
+}
+
+// Removes the snapshot's parts, and returns once that's on disk. They all go in one move, since if
+// a crash left just the first few, those could be installed as if they were the whole snapshot.
+pub fn Parts.drop(self, id: SnapshotId) {
+  @finish_dropping()
+  if not io.exists(@folder(id)) { return }
+  io.rename(@folder(id), @dropped_folder(), durable: false)
+  @remove_dropped()
+}
+
+// Finishes a drop that was cut short after its move, if there was one.
+fn Parts.finish_dropping(self) {
+  if io.exists(@dropped_folder()) { @remove_dropped() }
+}
+
+fn Parts.remove_dropped(self) {
+  io.sync(@data)  // Otherwise a power loss could undo the move after some of the parts had gone.
+  io.remove_tree(@dropped_folder())
 }
 
 // Removes every snapshot, finished or not, that the installed one supersedes.

@@ -54,7 +54,7 @@ pub fn Snapshot.supersedes(self, other: SnapshotId) -> Bool {
 // Why the acceptor said no. A refused request changes nothing.
 pub type Refusal =
   | stale(promised: Ballot)    // A higher ballot has been promised.
-  | conflict                   // It contradicts this ballot's vote, or a snapshot's parts.
+  | conflict                   // It contradicts this ballot's vote, a saved part or an install.
   | decided                    // The slot has been decided with another value.
   | trimmed(first_kept: Slot)  // The request reaches into history that's gone.
   | undecided(slot: Slot)      // A trim would remove this slot, which isn't known to be decided.

@@ -18,6 +18,7 @@ pub type Request =
   | install(snapshot: Snapshot)
   | snapshot
   | get_part(id: SnapshotId, index: PartIndex)
+  | drop(id: SnapshotId)
 
 // Returns none unless the line is exactly one request, with single spaces between its words.
 pub fn parse(line: [u8]) -> Request? {
@@ -42,6 +43,7 @@ pub fn parse(line: [u8]) -> Request? {
       :install(Snapshot { id: try parse_id(slot, name), count: try parse_count(count) })
     ["SNAPSHOT"] => :snapshot
     ["GET-PART", slot, name, index] => :get_part(try parse_id(slot, name), try parse_index(index))
+    ["DROP", slot, name] => :drop(try parse_id(slot, name))
     else => none
   }
 }

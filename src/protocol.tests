@@ -49,3 +49,11 @@ test "a snapshot has from 1 to 4,096 parts" {
     == :install(Snapshot { id: SnapshotId { slot: 7, name: "s" }, count })
   expect parse("INSTALL 7 s {each("0", "4097", "-1", "", "1 1")}") is none
 }
+
+test "a drop has just a slot and a name" {
+  name: Name = "n".repeat(64)
+  expect parse("DROP 999999999999999999 {name}") == :drop(SnapshotId { slot: paxos.max_slot, name })
+  expect parse(
+    "DROP {each("5", "5 ", "5 a 0", "-1 a", "1000000000000000000 a", "5 {name}n", "5 é")}"
+  ) is none
+}

@@ -57,6 +57,17 @@ pub fn install(files: Parts, snapshot: Snapshot) {
   })
 }
 
+// Returns once no crash can bring the snapshot's parts back.
+pub fn drop(files: Parts, id: SnapshotId) {
+  one_at_a_time(() => {
+    // A plain read could miss an install that wasn't confirmed, but may yet prove to be on disk.
+    is_superseded = change(state => state.admit_drop(id))
+
+    // A superseded snapshot is already gone for good, and `keep_discarding` may be at its files.
+    if not is_superseded { files.drop(id) }
+  })
+}
+
 // An installed part never changes, so this needn't wait its turn.
 pub fn get_part(files: Parts, id: SnapshotId, index: PartIndex) -> Value {
   claim if succeeds {

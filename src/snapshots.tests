@@ -360,3 +360,105 @@ test "an install that can't be saved discards nothing, and a refusal comes befor
     expect send("ann", "INSTALL 9 new 1") == "INSTALLED 9 new 1"
   })
 }
+
+test "a sender drops a snapshot that it sent by mistake, and sends it again" {
+  with_server(() => {
+    expect_replies([
+      ("PREPARE-FROM 5 0", "PROMISED-FROM 5 0"),
+      ("PUT-PART 100 s2 0 XX", "STORED 100 s2 0"),
+      ("PUT-PART 2000000000000000 big 0 x", "STORED 2000000000000000 big 0"),
+      ("INSTALL 2000000000000000 big 1", "INSTALLED 2000000000000000 big 1"),
+      ("TRIM 2000000000000000", "TRIMMED 2000000000000000"),
+      ("ACCEPT 5 2000000000000001 y", "ACCEPTED 5 2000000000000001"),
+    ])
+
+    // A drop removes just its own parts.
+    expect_replies([
+      ("PUT-PART 3000000000000000 a 0 BAD", "STORED 3000000000000000 a 0"),
+      ("PUT-PART 3000000000000000 a 2 CC", "STORED 3000000000000000 a 2"),
+      ("PUT-PART 3000000000000000 ab 0 XX", "STORED 3000000000000000 ab 0"),
+      ("PUT-PART 30000000000000000 a 0 YY", "STORED 30000000000000000 a 0"),
+      ("PUT-PART 3000000000000000 a 0 AA", "REFUSED conflict"),
+      ("DROP 3000000000000000 a", "DROPPED 3000000000000000 a"),
+      ("INSTALL 3000000000000000 a 1", "REFUSED missing 0"),
+      ("PUT-PART 3000000000000000 ab 0 ZZ", "REFUSED conflict"),
+      ("PUT-PART 30000000000000000 a 0 ZZ", "REFUSED conflict"),
+    ])
+
+    // There's nothing to drop.
+    expect_replies([
+      ("DROP 3000000000000000 a", "DROPPED 3000000000000000 a"),
+      ("DROP 999999999999999999 never", "DROPPED 999999999999999999 never"),
+      ("DROP 100 s2", "DROPPED 100 s2"),
+    ])
+
+    // A drop outlasts a kill, and so do the votes and promises.
+    expect_replies([("DROP 30000000000000000 a", "DROPPED 30000000000000000 a")])
+    kill()
+    start([])
+    expect_replies([
+      ("INSTALL 30000000000000000 a 1", "REFUSED missing 0"),
+      ("READ 2000000000000000 2000000000000001", "VOTE 2000000000000001 5 y\nEND"),
+      ("ACCEPT 4 3000000000000000 x", "REFUSED stale 5"),
+    ])
+
+    // A dropped slot and name are used again.
+    expect_replies([("PUT-PART 3000000000000000 a 0 AA", "STORED 3000000000000000 a 0")])
+    kill()
+    start([])
+    expect_replies([
+      ("INSTALL 3000000000000000 a 1", "INSTALLED 3000000000000000 a 1"),
+      ("GET-PART 3000000000000000 a 0", "PART 3000000000000000 a 0 AA"),
+      ("STATUS", "STATUS 2000000000000000 2000000000000000"),
+    ])
+  })
+}
+
+test "the installed snapshot can't be dropped, and is told so even on a full disk" {
+  with_server(() => {
+    expect_replies([("PUT-PART 9 s 0 red", "STORED 9 s 0"), ("INSTALL 9 s 1", "INSTALLED 9 s 1")])
+    set_disk_fault(each(:ok, :full), optional: true)
+    expect_replies([
+      ("DROP 9 s", "REFUSED conflict"),
+      ("SNAPSHOT", "SNAPSHOT 9 s 1"),
+      ("GET-PART 9 s 0", "PART 9 s 0 red"),
+    ])
+  })
+}
+
+test "a snapshot that's trimmed or superseded can be dropped, and its disk space is freed" {
+  with_server(() => {
+    expect_replies([
+      ("PUT-PART 0 s 0 wasted", "STORED 0 s 0"),
+      ("PUT-PART 0 t 0 x", "STORED 0 t 0"),
+      ("LEARN 0 x", "LEARNED 0"),
+      each(("TRIM 1", "TRIMMED 1"), ("INSTALL 0 t 1", "INSTALLED 0 t 1")),
+      ("DROP 0 s", "DROPPED 0 s"),
+    ])
+
+    expect becomes_true(2s, () => count_files_containing("wasted") == 0)
+  })
+}
+
+test "a damaged part can be dropped and sent again" {
+  with_server(() => {
+    expect send("ann", "PUT-PART 9 s 0 red") == "STORED 9 s 0"
+    write_file("data/snapshot-9-73/0", "damaged")
+    expect_replies([
+      ("PUT-PART 9 s 0 red", "ERROR storage"),
+      ("DROP 9 s", "DROPPED 9 s"),
+      ("PUT-PART 9 s 0 red", "STORED 9 s 0"),
+    ])
+  })
+}
+
+test "a drop whose sync fails isn't confirmed" {
+  with_server(() => {
+    expect send("ann", "PUT-PART 9 s 0 red") == "STORED 9 s 0"
+    set_disk_fault(:error)
+    for _ in 0..2 { expect send("ann", "DROP 9 s") == "ERROR storage" }
+
+    set_disk_fault(:ok)
+    expect_replies([("PUT-PART 9 t 0 red", "STORED 9 t 0"), ("DROP 9 t", "DROPPED 9 t")])
+  })
+}

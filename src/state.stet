@@ -392,3 +392,11 @@ pub fn State.install(edit self, snapshot: Snapshot, saved: Set<PartIndex>) fails
 
   @installed = snapshot
 }
+
+// Refuses to drop the installed snapshot, which may be all that's left of the trimmed slots.
+// Returns true if that supersedes this one.
+pub fn State.admit_drop(self, id: SnapshotId) -> Bool fails Refusal {
+  installed = @installed else return false
+  if installed.id == id { fail Refusal.conflict }
+  installed.supersedes(id)
+}

@@ -121,6 +121,7 @@ fn answer(edit connection: listener.Connection, files: Parts, request: Request) 
       :trim(_) => last Database<State>.change<Bool> returned true
       :put_part(_, _, _) => snapshots.put_part returned _
       :install(_) => snapshots.install returned _
+      :drop(_) => snapshots.drop returned _
       else => Database.change returned _
     }
   }
@@ -187,6 +188,10 @@ fn answer(edit connection: listener.Connection, files: Parts, request: Request) 
       reply.add(edit connection, "PART {id.slot} {id.name} {index} ")
       reply.add(edit connection, value)
       "\n"
+    }
+    :drop(id) => {
+      snapshots.drop(files, id)
+      "DROPPED {id.slot} {id.name}\n"
     }
   }
 

@@ -107,6 +107,7 @@ pub spec fn confirms(sent: [u8], request: Request) -> Bool {
     :get_part(id, index) => any snapshots.get_part(_, its_id, its_index) returned value {
       (its_id, its_index) == (id, index) and sent == "PART {id.slot} {id.name} {index} {value}\n"
     }
+    :drop(id) => snapshots.drop(_, id) returned _ and sent == "DROPPED {id.slot} {id.name}\n"
   }
 }
 
