@@ -34,7 +34,10 @@ fn run_listener(address: net.Address, files: Parts) {
     port => Console.line("listening on {address.line_with_port(port)}"),
     connection => talk.handle_connection(edit connection, files),
     talk.send_goodbye,
-    background: () => snapshots.keep_discarding(files),
+    background: () => {
+      snapshots.finish_dropping(files)
+      snapshots.keep_discarding(files)
+    },
   )
   if not has_listened { tasks.quit(1) }
 }

@@ -77,13 +77,16 @@ pub fn Parts.sync(self, id: SnapshotId) {
 // a crash left just the first few, those could be installed as if they were the whole snapshot.
 pub fn Parts.drop(self, id: SnapshotId) {
   @finish_dropping()
-  if not io.exists(@folder(id)) { return }
-  io.rename(@folder(id), @dropped_folder(), durable: false)
-  @remove_dropped()
+  if io.exists(@folder(id)) {
+    io.rename(@folder(id), @dropped_folder(), durable: false)
+    @remove_dropped()
+  } else {
+    io.sync(@data)  // An earlier drop may have stopped just short of its last sync.
+  }
 }
 
 // Finishes a drop that was cut short after its move, if there was one.
-fn Parts.finish_dropping(self) {
+pub fn Parts.finish_dropping(self) {
   if io.exists(@dropped_folder()) { @remove_dropped() }
 }
 

@@ -68,6 +68,13 @@ pub fn drop(files: Parts, id: SnapshotId) {
   })
 }
 
+// Frees the disk space of a drop that the last run didn't finish.
+pub fn finish_dropping(files: Parts) {
+  one_at_a_time(() => files.finish_dropping()) catch e {
+    Log.line("can't free a dropped snapshot, so the next drop will try again: {e}")
+  }
+}
+
 // An installed part never changes, so this needn't wait its turn.
 pub fn get_part(files: Parts, id: SnapshotId, index: PartIndex) -> Value {
   claim if succeeds {

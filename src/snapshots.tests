@@ -462,3 +462,44 @@ test "a drop whose sync fails isn't confirmed" {
     expect_replies([("PUT-PART 9 t 0 red", "STORED 9 t 0"), ("DROP 9 t", "DROPPED 9 t")])
   })
 }
+
+fn send_three_wrong_parts() {
+  for index in 0..3 {
+    expect_replies([("PUT-PART 9 s {index} wrong", "STORED 9 s {index}")])
+  }
+}
+
+test "whatever fails, a drop removes all of its parts and frees their space, or removes none" {
+  set_time_limit(120s)
+  with_server(() => {
+    send_three_wrong_parts()
+    expect send("ann", "PUT-PART 9 t 0 other") == "STORED 9 t 0"
+    reply = simulate(() => send("ann", "DROP 9 s"))
+
+    power_loss()
+    start([])
+    wait(1s)
+    left = (send("bo", "INSTALL 9 s 4"), count_files_containing("wrong"))
+    expect left == ("REFUSED missing 0", 0)
+      or (left == ("REFUSED missing 3", 3) and reply != "DROPPED 9 s")
+    expect_replies([("INSTALL 9 t 1", "INSTALLED 9 t 1"), ("GET-PART 9 t 0", "PART 9 t 0 other")])
+  })
+}
+
+test "whatever fails, a drop that's confirmed when it's sent again is kept, and spares later parts" {
+  set_time_limit(120s)
+  is_reused = each(false, true)
+  with_server(() => {
+    send_three_wrong_parts()
+    _ = simulate(() => send("ann", "DROP 9 s"))
+    expect send("bo", "DROP 9 s") == "DROPPED 9 s"
+    expect count_files_containing("wrong") == 0
+    if is_reused { expect send("bo", "PUT-PART 9 s 0 right") == "STORED 9 s 0" }
+
+    power_loss()
+    start([])
+    wait(2s)
+    expect send("cy", "INSTALL 9 s 1")
+      == if is_reused { "INSTALLED 9 s 1" } else { "REFUSED missing 0" }
+  })
+}
