@@ -1,5 +1,5 @@
 // A slow and plain acceptor, written from README.md, that shares no code with the real one. It
-// keeps a promise for each slot, and never removes anything.
+// keeps a promise for each slot, and removes nothing but the parts that are dropped.
 import random
 
 // Requests name only the first few slots, so the model's last slot stands for all the later ones.
@@ -23,6 +23,7 @@ pub type Step =
   | install(FewSlots, Color, last_index: FewParts)
   | snapshot
   | get_part(FewSlots, Color, FewParts)
+  | drop(FewSlots, Color)
 
 pub fn random_step(edit rng: random.Rng, has_snapshots: Bool) -> Step {
   if has_snapshots and rng.below(2) == 0 { return random_snapshot_step(edit rng) }
@@ -47,10 +48,11 @@ fn random_snapshot_step(edit rng: random.Rng) -> Step {
   slot: FewSlots = rng.below(slot_count - 1)
   name: Color = if rng.below(4) > 0 { :red } else { :blue }
   index: FewParts = if rng.below(2) == 0 { 0 } else { rng.below(3) }
-  match rng.below(10) {
+  match rng.below(12) {
     0..=3 => :put_part(slot, name, index, if rng.below(3) > 0 { :red } else { :blue })
     4..=6 => :install(slot, name, index)
     7 | 8 => :get_part(slot, name, index)
+    9 | 10 => :drop(slot, name)
     else => :snapshot
   }
 }
@@ -69,6 +71,7 @@ pub fn Step.line(self) -> Text {
     :install(slot, name, last_index) => "INSTALL {slot} {name.name} {last_index + 1}"
     :snapshot => "SNAPSHOT"
     :get_part(slot, name, index) => "GET-PART {slot} {name.name} {index}"
+    :drop(slot, name) => "DROP {slot} {name.name}"
   }
 }
 
@@ -143,6 +146,11 @@ pub fn Model.reply(edit self, step: Step) -> Text {
       color = values.get(index) else return "REFUSED unknown"
       "PART {slot} {name.name} {index} {color.name}"
     }
+    :drop(slot, name) => {
+      if @installed_values(slot, name) is not none { return "REFUSED conflict" }
+      @parts.retain((key, _) => key.0 != slot or key.1 != name)
+      "DROPPED {slot} {name.name}"
+    }
   }
 }
 
@@ -180,7 +188,7 @@ fn lowest_slot(step: Step) -> Int? {
       | :put_part(slot, _, _, _)
       | :install(slot, _, _) => slot
     :list(one, other) => min(one, other)
-    :trim(_) | :status | :snapshot | :get_part(_, _, _) => none
+    :trim(_) | :status | :snapshot | :get_part(_, _, _) | :drop(_, _) => none
   }
 }
 

@@ -503,3 +503,52 @@ test "whatever fails, a drop that's confirmed when it's sent again is kept, and 
       == if is_reused { "INSTALLED 9 s 1" } else { "REFUSED missing 0" }
   })
 }
+
+test "when a drop races an install, one of them is refused" {
+  with_server(() => {
+    expect send("ann", "PUT-PART 9 s 0 x") == "STORED 9 s 0"
+    set_disk_fault(:slow(20ms))
+    replies = simulate(
+      only: [],
+      () => tasks.all(
+        () => send_after(each(0s, 10ms, 20ms), "ann", "INSTALL 9 s 1"),
+        () => send_after(10ms, "bo", "DROP 9 s"),
+      ),
+    )
+
+    outcome = (replies.0, replies.1, send("cy", "GET-PART 9 s 0"))
+    expect outcome == ("INSTALLED 9 s 1", "REFUSED conflict", "PART 9 s 0 x")
+      or outcome == ("REFUSED missing 0", "DROPPED 9 s", "REFUSED unknown")
+  })
+}
+
+// An install that wasn't confirmed may still turn out to have been saved.
+test "whatever fails in an install, a drop that follows it leaves no snapshot without its parts" {
+  set_time_limit(120s)
+  with_server(() => {
+    expect send("ann", "PUT-PART 9 s 0 x") == "STORED 9 s 0"
+    (install, drop) = simulate(() => (send("ann", "INSTALL 9 s 1"), send("bo", "DROP 9 s")))
+
+    if each(false, true) { kill() } else { power_loss() }
+    start([])
+    match send("cy", "GET-PART 9 s 0") {
+      "PART 9 s 0 x" => expect drop != "DROPPED 9 s"
+      reply => expect reply == "REFUSED unknown" and install != "INSTALLED 9 s 1"
+    }
+  })
+}
+
+// Or it may turn out not to have been, and then it supersedes nothing.
+test "whatever fails in an install, a confirmed drop of its rival is kept" {
+  set_time_limit(120s)
+  with_server(() => {
+    expect_replies([("PUT-PART 9 s 0 x", "STORED 9 s 0"), ("PUT-PART 9 t 0 y", "STORED 9 t 0")])
+    (_, drop) = simulate(() => (send("ann", "INSTALL 9 s 1"), send("bo", "DROP 9 t")))
+
+    power_loss()
+    start([])
+    reply = send("cy", "INSTALL 9 t 1")
+    expect reply is "REFUSED superseded 9" | "REFUSED missing 0"
+      or (reply == "INSTALLED 9 t 1" and drop != "DROPPED 9 t")
+  })
+}
