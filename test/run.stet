@@ -230,6 +230,7 @@ fn check_a_full_server_answers_a_crowd_of_any_kind() {
   expect_crowd_gets("ACCEPT 5 0 {value}", ["ACCEPTED 5 0"])
   expect_crowd_gets("LEARN 0 {value}", ["LEARNED 0"])
   expect_crowd_gets("HOLES 0", ["UNDECIDED-FROM {end}"])
+  expect_crowd_gets("DROP 9 s", ["DROPPED 9 s"])
   expect_crowd_gets("TRIM 1", ["TRIMMED 1"])
   expect_crowd_gets("LEARN 1 short", ["LEARNED 1"])  // It saves the slot's large vote again.
   expect_crowd_gets("STATUS", ["STATUS 1 {end}"])
@@ -238,8 +239,7 @@ fn check_a_full_server_answers_a_crowd_of_any_kind() {
 
 fn part(index: Int, size: Int) -> Text { "{index}-".repeat(size).first_bytes(size) }
 
-// That many clients send the parts of a snapshot, and then read them back once it's installed.
-fn pass_snapshot(id: Str, count: Int, size: Int, clients: Int) {
+fn send_parts(id: Str, count: Int, size: Int, clients: Int) {
   _ = tasks.map_index(clients, number => with_client(client => {
     for index in number..count by clients {
       expect_reply(edit client, "PUT-PART {id} {index} {part(index, size)}", [
@@ -247,7 +247,11 @@ fn pass_snapshot(id: Str, count: Int, size: Int, clients: Int) {
       ])
     }
   }))
+}
 
+// That many clients send the parts of a snapshot, and then read them back once it's installed.
+fn pass_snapshot(id: Str, count: Int, size: Int, clients: Int) {
+  send_parts(id, count, size, clients)
   with_client(client => {
     expect_reply(edit client, "INSTALL {id} {count}", ["INSTALLED {id} {count}"])
   })
@@ -269,19 +273,23 @@ fn expect_snapshot_folders(folder: Path, count: Int) {
   panic("the superseded snapshots weren't discarded")
 }
 
-// The member's memory is full of votes behind a hole. One snapshot has the most parts, and the
-// others are each larger than the memory limit.
-fn check_a_full_member_rejoins() {
-  server = start_server("rejoin", limit: "64M")
-  value = "x".repeat(max_value_size)
+fn fill_memory_with_votes(value: Str, first: Int) {
   with_client(
-    client => for slot in 1..far_slot {
+    client => for slot in first..first + far_slot {
       client.send("ACCEPT 5 {slot} {value}\n")
       reply = receive(edit client)
       if reply == "ERROR full" { break }
       if reply != "ACCEPTED 5 {slot}" { panic("ACCEPT {slot} got {reply}") }
     }
   )
+}
+
+// The member's memory is full of votes behind a hole. One snapshot has the most parts, and the
+// others are each larger than the memory limit.
+fn check_a_full_member_rejoins() {
+  server = start_server("rejoin", limit: "64M")
+  value = "x".repeat(max_value_size)
+  fill_memory_with_votes(value, first: 1)
 
   pass_snapshot("{far_slot} many", count: 4096, size: 4000, clients: crowd_size)
   pass_snapshot("{far_slot + 1} crowd", count: 280, size: max_value_size, clients: crowd_size)
@@ -303,6 +311,31 @@ fn check_a_full_member_rejoins() {
     "PUT-PART 7 {"n".repeat(65)} 0 x",
   ] {
     with_client(client => expect_reply(edit client, request, ["ERROR syntax"]))
+  }
+
+  stop_server(server)
+}
+
+// Counts the files in the data folder's subfolders, which leaves out the store's own.
+fn count_part_files(folder: Path) -> Int {
+  io.walk(folder, _ => true).count(entry => entry.name.contains("/"))
+}
+
+// This goes on with the folder of the member that rejoined.
+fn check_a_full_server_drops_snapshots() {
+  server = start_server("rejoin", limit: "64M")
+  for request in ["DROP 5", "DROP 5 a 0", "DROP 1000000000000000000 a", "DROP 5 {"n".repeat(65)}"] {
+    with_client(client => expect_reply(edit client, request, ["ERROR syntax"]))
+  }
+
+  fill_memory_with_votes("x".repeat(max_value_size), first: 2_000_000_000_000_002)
+  id = "4000000000000000 oops"
+  others = count_part_files("rejoin")
+  for (count, size) in [(200, max_value_size), (4096, 1)] {
+    send_parts(id, count, size, clients: 1)
+    if count_part_files("rejoin") != others + count { panic("the parts weren't found") }
+    with_client(client => expect_reply(edit client, "DROP {id}", ["DROPPED {id}"]))
+    if count_part_files("rejoin") != others { panic("the drop didn't free just its own parts") }
   }
 
   stop_server(server)
@@ -337,6 +370,7 @@ fn main() {
   check_a_full_server_answers_a_crowd_of_any_kind()
   check_a_full_server_lists_every_hole()
   check_a_full_member_rejoins()
+  check_a_full_server_drops_snapshots()
   check_a_long_log_survives_a_kill()
   check_a_client_that_does_not_fit_is_told_so()
   check_two_servers_cannot_share_a_folder()
