@@ -15,9 +15,10 @@ import ./talk
 // Only a request changes what's stored.
 claim never uses saved_state.Database.change except [talk.answer]
 
-// There's just one way to save a part, to install a snapshot and to discard one.
+// There's just one way to save a part, to install a snapshot, to drop one and to discard one.
 claim never uses Parts.save except [snapshots.put_part]
 claim never uses State.install except [snapshots.install]
+claim never uses Parts.drop except [snapshots.drop]
 claim never uses Parts.discard_superseded except [snapshots.keep_discarding]
 
 // The folder has no default, since an acceptor that starts on another one has lost its promises.

@@ -76,6 +76,11 @@ pub fn Parts.sync(self, id: SnapshotId) {
 // Removes the snapshot's parts, and returns once that's on disk. They all go in one move, since if
 // a crash left just the first few, those could be installed as if they were the whole snapshot.
 pub fn Parts.drop(self, id: SnapshotId) {
+  claim if succeeds { io.sync(@data) returned _ }
+  claim if succeeds {
+    after io.rename returned _ { io.sync(@data) returned _ }
+  }
+
   @finish_dropping()
   if io.exists(@folder(id)) {
     io.rename(@folder(id), @dropped_folder(), durable: false)
@@ -91,6 +96,9 @@ pub fn Parts.finish_dropping(self) {
 }
 
 fn Parts.remove_dropped(self) {
+  claim before io.remove_tree(_, _) { io.sync(@data) returned _ }
+  claim if succeeds { io.sync(@data) returned _ }
+
   io.sync(@data)  // Otherwise a power loss could undo the move after some of the parts had gone.
   io.remove_tree(@dropped_folder())
 }

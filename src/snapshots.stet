@@ -59,9 +59,22 @@ pub fn install(files: Parts, snapshot: Snapshot) {
 
 // Returns once no crash can bring the snapshot's parts back.
 pub fn drop(files: Parts, id: SnapshotId) {
+  claim if succeeds {
+    Database.change returned _
+      and (Parts.drop(_, id) returned _ or State.admit_drop(_, id) returned true)
+  }
+
+  claim before Parts.drop(_, its_id) {
+    its_id == id and Database.change returned _ and State.admit_drop(_, id) returned false
+  }
+
   one_at_a_time(() => {
     // A plain read could miss an install that wasn't confirmed, but may yet prove to be on disk.
-    is_superseded = change(state => state.admit_drop(id))
+    is_superseded = change(state => {
+      claim identical(state, old state)
+
+      state.admit_drop(id)
+    })
 
     // A superseded snapshot is already gone for good, and `keep_discarding` may be at its files.
     if not is_superseded { files.drop(id) }

@@ -396,6 +396,17 @@ pub fn State.install(edit self, snapshot: Snapshot, saved: Set<PartIndex>) fails
 // Refuses to drop the installed snapshot, which may be all that's left of the trimmed slots.
 // Returns true if that supersedes this one.
 pub fn State.admit_drop(self, id: SnapshotId) -> Bool fails Refusal {
+  claim succeeds == (installed_count(self, id) is none)
+  claim if fails refusal { refusal is :conflict }
+  claim if succeeds {
+    result == (@installed is some(installed) and safety.is_superseded(id, installed))
+  }
+
+  // The harm to rule out: dropping a part that a member who rejoins could ask for.
+  claim if succeeds {
+    every index: PartIndex { not @has_installed_part(id, index) }
+  }
+
   installed = @installed else return false
   if installed.id == id { fail Refusal.conflict }
   installed.supersedes(id)

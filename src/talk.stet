@@ -134,6 +134,7 @@ fn answer(edit connection: listener.Connection, files: Parts, request: Request) 
   claim before State.trim_toward(_, end, _) { request == :trim(end) }
   claim before snapshots.install(_, snapshot) { request == :install(snapshot) }
   claim before snapshots.put_part(_, id, index, value) { request == :put_part(id, index, value) }
+  claim before snapshots.drop(_, id) { request == :drop(id) }
 
   var reply = Reply()
   last_line = match request {
