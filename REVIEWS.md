@@ -1,5 +1,31 @@
 # Reviews
 
+## 2027-01-07, second review, of commit 50d3c9f
+One new bug, which breaks no promise and loses nothing. The code is the same as in the review below, so its three bugs and four questions are still open.
+
+### The bug
+**After a member catches up, a trim can leave it answering `ERROR full` while it holds little.**
+- *Input:* With `STET_MEMORY=64M` and an empty folder, act as a member that learns old slots while it votes in new ones. Send seven `LEARN n v`, with n rising from 0, then one `ACCEPT 5 m v`, with m rising from 1,000,000, and repeat until `ERROR full`. Trim all that was learned. Do that first with values of 1,100 characters, and then carry on with values of 4,000. After the second trim, send `ACCEPT 5 m y` for the next m, and `PREPARE-FROM 6 1000000`.
+- *Right answer:* `ACCEPTED 5 m`, and the votes and `PROMISED-FROM 6 1000000`. The server holds about 4,200 votes, or 6 MB of values, and the second trim removed 14 MB. NOTES.md says that a confirmed trim frees its slots' memory, and that changes are turned away at about 41 MB. README.md's cure for `ERROR full` is to trim. No report was being read, and there was just one client.
+- *What it did:* Both got `ERROR full`, in three runs of three, with no decided slot left to trim. Three minutes later, two of the three servers gave the same answers, and the third took those two requests but not the next small `LEARN`. The oldest slot could still be learned and trimmed, one slot at a time. After 500 of those, two servers had room for about 1,800 more values, and the third for none. A restart mends it: that third server then logged 7 MB in use, and took about 7,700 more values of 4,000 characters.
+- It needs kept and trimmed slots that arrived mixed together, and values whose size changes. With the `LEARN` requests alone, or with one size, a trim freed what it should. At 256M and 1G the same input didn't leave the server full, but it then fitted only about half of what it could with a restart.
+
+### For the owner to decide
+- **Should a full server cope with ten clients that send large requests without waiting?** README.md allows sending that way, and NOTES.md allows `ERROR busy` after a long wait, so this may be the listener's way of holding off callers. But these clients were prompt, and it could hold up a member that's rejoining. On a full 64M server, each client sent 30 `PUT-PART` requests of 262,144 characters, read its replies as they came, and sent the rest again if it was cut off.
+  - Eight clients were done in 1 s. Ten took 16 s, and got `ERROR busy` 17 times.
+  - 28 clients had stored 264 of their 840 parts when they gave up, after 49 s. Meanwhile another client's large `LEARN` for the oldest slot got `ERROR busy` on five tries of nine.
+  - The same 840 parts took under 3 s if each client waited for each reply, or if the server was empty. At 256M, 100 clients got `ERROR busy` and 28 didn't.
+- **Should README.md say that a very slow reader is cut off?** NOTES.md says that a slow report isn't, unless none of it is read for a minute. A client that read 1,000 bytes of a 15 MB `READ` every second was reset, and one that read 4,000 a second wasn't. That's the listener's way, since it only sees progress in large steps.
+
+### What else was tried, with nothing found
+- A disk filled by parts, imitated by failing each write past a quota: refusals, starting on it, `DROP`, and carrying on afterwards. A real power loss and a really full disk still weren't tried.
+- About 300 flipped bits in the log after a kill. Each time, the server refused to start or had lost nothing. Zeroing the log's last block did lose promises, which is the gap that README.md names for a log that was cut short.
+- The log removed, replaced, emptied or overwritten while in use, and the data folder swapped for a copy or deleted. Either changes got `ERROR storage`, or the next start was refused.
+- Full 64M servers whose log was being rewritten, hundreds of rounds of filling and trimming in order, five trims at once with values from 30 to 4,200 characters, and a lower memory limit after a trim. The folder never passed five times the memory limit.
+- 20 million votes behind a hole. Startup took 23 s, and the whole report 9 s. Each `PREPARE-FROM` over them held up other changes for 1.8 s, even when it was refused as stale.
+- 600 rounds of clients that reset their connections during racing parts, installs, drops and trims. 40,000 abandoned snapshots on a full server, which were discarded in 6 s.
+- As few as 32 file descriptors, odd paths for `--data`, lines split across writes for 100 s, and a server paused for 70 s in the middle of a request.
+
 ## 2027-01-07, of commit 081cae1
 Three bugs. None of them breaks a promise, or loses a vote or a decision.
 
