@@ -1,67 +1,17 @@
 // Checks the built server, for what a simulation can't show: real sockets, memory and sizes.
-//
-// It runs in an empty folder, with the program's path in PROGRAM and a free port in PORT.
 import exec
 import io
 import net
-import settings
 import tasks
 import server/listener
+import ./harness {
+  expect_lines, expect_reply, fill_memory, kill_server, launch, max_value_size, port, receive,
+  start_server, stop_server, with_client,
+}
 
-const max_value_size = 262_144
 const client_count = 100
 const crowd_size = 28       // nearly as many as a limit of 64M lets in
 const far_slot = 1_000_000  // beyond those that it takes to fill the memory
-
-fn port() -> net.Port { settings.port("PORT") else panic("PORT isn't set") }
-
-// Starts the server, and doesn't wait until it's ready.
-fn launch(folder: Str, limit: Setting = "512M") -> exec.Child {
-  program = Env.get("PROGRAM") else panic("PROGRAM isn't set")
-  command = exec.any_program(program, ["--listen", "127.0.0.1:{port()}", "--data", folder])
-  memory = exec.EnvVar { name: "STET_MEMORY", value: limit }
-  :started(server) = exec.start(command, exec.Start {
-    output: :pipe,
-    error: :inherit,
-    settings: [memory],
-  }) else panic("the server didn't start")
-
-  server
-}
-
-fn start_server(folder: Str, limit: Setting = "512M") -> exec.Child {
-  server = launch(folder, limit)
-  if Exec.stream(server, :output)?.next() is none { panic("the server didn't start") }
-  server
-}
-
-fn stop_server(server: exec.Child) {
-  if exec.stop(server, :term, 10s) is not :exited(0) { panic("the server didn't stop cleanly") }
-}
-
-fn with_client(work: fn(edit listener.Connection) fails listener.EndReason) {
-  socket = net.connect("127.0.0.1", port())
-  var client = listener.wrap_outgoing(socket.id(), 60s)
-  work(edit client)
-}
-
-fn receive(edit client: listener.Connection) -> Text {
-  client.read_line(max_value_size + 128).utf8_lossy()
-}
-
-fn expect_lines(edit client: listener.Connection, lines: [Text]) {
-  for expected in lines {
-    line = receive(edit client)
-    if line != expected {
-      panic("expected {expected.first_bytes(50)}, got {line.first_bytes(50)}")
-    }
-  }
-}
-
-fn expect_reply(edit client: listener.Connection, request: Str, lines: [Text]) {
-  client.send("{request}\n")
-  expect_lines(edit client, lines)
-}
 
 // The memory is full, slot 3 is decided, and `far_slot` has a vote for red in ballot 5.
 fn check_refusals_come_before_full(edit client: listener.Connection) {
@@ -98,23 +48,6 @@ fn check_a_crowd_is_answered_when_full() {
       expect_reply(edit client, "LEARN 3 {largest}", ["REFUSED decided"])
     }
   }))
-}
-
-// Decides the slots from `first` on until there's no room, and returns the first that didn't fit.
-fn fill_memory(value: Str, first: Int = 1) -> Int {
-  var end = first
-  with_client(
-    client => loop {
-      client.send("LEARN {end} {value}\n")
-      reply = receive(edit client)
-      if reply == "ERROR full" { break }
-      if reply != "LEARNED {end}" { panic("LEARN {end} got {reply}") }
-      end += 1
-    }
-  )
-
-  if end - first < 100 { panic("only {end - first} values fit") }
-  end
 }
 
 // Fills the memory with the largest values, behind a hole in the oldest slot.
@@ -160,7 +93,7 @@ fn check_a_long_log_survives_a_kill() {
   with_client(client => expect_reply(edit client, "PREPARE-FROM 7 {end}", [
     "PROMISED-FROM 7 {end}",
   ]))
-  if exec.stop(killed, :kill, 10s) is not :killed(_) { panic("the server wasn't killed") }
+  kill_server(killed)
 
   server = start_server("long")
   with_client(client => {
