@@ -78,3 +78,14 @@ pub fn fill_memory(value: Str, first: Int = 1) -> Int {
   if end - first < 100 { panic("only {end - first} values fit") }
   end
 }
+
+// Sends the request for each number in order, a batch at a time, and expects the reply beside it.
+pub fn expect_each(count: Int, exchange: fn(Int) -> (Text, Text)) {
+  with_client(
+    client => for first in 0..count by 100 {
+      batch = List.filled_by(min(100, count - first), offset => exchange(first + offset))
+      for (request, _) in batch { client.send("{request}\n") }
+      expect_lines(edit client, batch.map(((_, reply)) => reply))
+    }
+  )
+}
