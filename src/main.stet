@@ -7,6 +7,7 @@ import system
 import tasks
 import server/listener
 import server/saved_state
+import server/store
 import ./parts { Parts }
 import ./snapshots
 import ./state { database, State }
@@ -14,6 +15,10 @@ import ./talk
 
 // Only a request changes what's stored.
 claim never uses saved_state.Database.change except [talk.answer]
+
+// However many rows are stored, they're only removed a step at a time.
+claim before store.Table.remove_range(_, _, limit) { limit <= state.rows_per_step }
+claim never uses store.Table.clear
 
 // There's just one way to save a part, to install a snapshot, to drop one and to discard one.
 claim never uses Parts.save except [snapshots.put_part]

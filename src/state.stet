@@ -10,6 +10,10 @@ import ./safety {
   same_decisions, same_promises, same_votes, vote_in, votes_only_in,
 }
 
+// A change takes memory for each row that it edits, and other writers wait for it. So work on more
+// rows than this is done in steps.
+pub const rows_per_step = 5_000
+
 pub type Entries = store.Table<Slot, Entry>
 
 pub type State {

@@ -13,11 +13,10 @@ import ./protocol { Request }
 import ./reply { Reply }
 import ./safety { decision_in, is_in_a_hole, is_valid, says_trimmed }
 import ./snapshots
-import ./state { database, Entries, State }
+import ./state { database, Entries, rows_per_step, State }
 import ./wire
 
 const short_line_size = 16 << 10
-const rows_per_trim = 5_000  // A long trim is made in steps, since other writers wait for each.
 
 // Enough for a vote and a decision, and for the copies that are made while they're saved.
 const room_for_oldest_slot = 8 * paxos.max_value_size
@@ -227,7 +226,7 @@ fn change_at<T: Copy + Owned>(
 fn trim_one_step(end: Slot) -> Bool {
   database.change(rules.no_caller(), (state, tx) => {
     tx.allow_when_full()
-    state.trim_toward(end, rows_per_trim)
+    state.trim_toward(end, rows_per_step)
   })
 }
 
