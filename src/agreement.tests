@@ -17,8 +17,13 @@ type Cluster {
 // Asks for a promise, and returns what it reports about each slot that it covers.
 fn ask(edit acceptor: State, ballot: Ballot, first: Slot, is_standing: Bool) -> List<Entry> {
   if not is_standing { return [acceptor.prepare(ballot, first)] }
-  entries = acceptor.prepare_from(ballot, first)
-  List.filled_by(slot_count - first, offset => entries.get(first + offset) else Entry {})
+  loop {
+    if acceptor.prepare_from(ballot, first, max_rows: 1) is some(entries) {
+      return List.filled_by(slot_count - first, offset => entries.get(first + offset) else Entry {})
+    }
+
+    acceptor.free_outdated_promises(max_rows: 1)
+  }
 }
 
 // With promises from a majority, proposes each slot's latest vote, or else a value of its own.

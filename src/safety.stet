@@ -68,12 +68,18 @@ pub spec fn leaves_no_gap(state: State) -> Bool {
   if state.installed is some(installed) { state.first_kept <= installed.id.slot }
 }
 
+// They rise as far as `outdated_after`, and none beyond it is higher than the one that's there.
 pub spec fn standing_promises_rise(state: State) -> Bool {
-  every slot: Slot {
-    if state.standing_promises.row(slot) is some(ballot) {
+  (every slot: Slot {
+    if slot <= (state.outdated_after else slot)
+        and state.standing_promises.row(slot) is some(ballot) {
       standing_promises_allow(state, slot, ballot)
     }
-  }
+  })
+    and if state.outdated_after is some(latest) {
+      state.standing_promises.row(latest) is some(highest)
+        and standing_promises_allow(state, paxos.max_slot, highest)
+    }
 }
 
 pub spec fn boundaries_are_right(state: State) -> Bool {

@@ -13,6 +13,7 @@ import ./safety {
 // A change takes memory for each row that it edits, and other writers wait for it. So work on more
 // rows than this is done in steps.
 pub const rows_per_step = 5_000
+type StepSize = Int where 1 <= it <= rows_per_step
 
 pub type Entries = store.Table<Slot, Entry>
 
@@ -24,6 +25,9 @@ pub type State {
   // A standing promise covers the slot that is its key, and all later slots. Ballots never fall
   // from one row to the next, so the nearest row at or before a slot is the one that counts.
   pub readonly standing_promises: store.Table<Slot, Ballot> = store.Table(),
+
+  // But while this is set, its row takes the place of all later ones, which have yet to be freed.
+  pub readonly outdated_after: Slot? = none,
 
   pub readonly first_kept: Slot = 0,           // Every slot before it has been trimmed.
   pub readonly first_undecided: Boundary = 0,  // Every slot before it is decided or trimmed.
@@ -81,10 +85,11 @@ fn State.standing_promise(self, slot: Slot) -> Ballot {
 
   claim result == 0 or any first: Slot { first <= slot and @standing_promises.row(first) == result }
 
-  nearest = @standing_promises.all().through(slot).reversed().limit(1).keys()
+  last = min(slot, @outdated_after else slot)
+  nearest = @standing_promises.all().through(last).reversed().limit(1).keys()
   first = nearest.first() else return 0
   prove every other: Slot {
-    if other <= slot and @standing_promises.row(other) is not none { other <= first }
+    if other <= last and @standing_promises.row(other) is not none { other <= first }
   }
 
   @standing_promises.get(first) else panic("the walk found this row")
@@ -160,8 +165,11 @@ pub fn State.prepare(edit self, ballot: Ballot, slot: Slot) -> Entry fails Refus
   entry
 }
 
-// Makes that promise for `first` and every later slot. Returns the entries to report.
-pub fn State.prepare_from(edit self, ballot: Ballot, first: Slot) -> Entries fails Refusal {
+// Makes that promise for `first` and every later slot, and returns the entries to report. It frees
+// no more than `max_rows` of the promises that it outdates. If an earlier call left some that have
+// to be freed first, it does nothing and returns none.
+pub fn State.prepare_from(edit self, ballot: Ballot, first: Slot, max_rows: StepSize) -> Entries?
+    fails Refusal {
   claim (fails :trimmed(_)) == (first < old @first_kept)
   claim if is_valid(old self) {
     succeeds
@@ -175,14 +183,18 @@ pub fn State.prepare_from(edit self, ballot: Ballot, first: Slot) -> Entries fai
   }
 
   claim if succeeds {
+    (result is none) == ((old @outdated_after) is some(latest) and first > latest)
+  }
+
+  claim if succeeds and result is some(entries) {
     every slot: Slot {
       if slot >= first {
-        is_promised(self, slot, ballot) and result.row(slot) == (old @entries).row(slot)
+        is_promised(self, slot, ballot) and entries.row(slot) == (old @entries).row(slot)
       }
     }
   }
 
-  claim if succeeds and is_valid(old self) {
+  claim if succeeds and result is not none and is_valid(old self) {
     promises_just(old self, self, ballot, first, paxos.max_slot)
   }
 
@@ -190,16 +202,43 @@ pub fn State.prepare_from(edit self, ballot: Ballot, first: Slot) -> Entries fai
     and same_decisions(old self, self)
     and @first_kept == old @first_kept
   claim @installed == old @installed
-  claim if fails { identical(self, old self) }
+  claim if fails or result is none { identical(self, old self) }
   claim if is_valid(old self) { is_safe_change(old self, self) }
 
   entries = @snapshot_from(first)
   promised = @highest_promise_from(first)
   if ballot < promised { fail Refusal.stale(promised) }
+  if @outdated_after is some(latest) and first > latest { return none }
 
-  _ = @standing_promises.remove_range(:between(first, paxos.max_slot + 1))
   @standing_promises.put(first, ballot)
+  @outdated_after = first
+  @free_outdated_promises(max_rows)
   entries
+}
+
+// Frees no more than `max_rows` of the standing promises that a later one has taken the place of.
+pub fn State.free_outdated_promises(edit self, max_rows: StepSize) {
+  claim every slot: Slot {
+    if slot <= ((old @outdated_after) else slot) {
+      @standing_promises.row(slot) == (old @standing_promises).row(slot)
+    }
+  }
+
+  claim if safety.standing_promises_rise(old self) {
+    safety.standing_promises_rise(self) and every slot: Slot, ballot: Ballot {
+      is_open(self, slot, ballot) == is_open(old self, slot, ballot)
+    }
+  }
+
+  claim same_votes(old self, self)
+    and same_decisions(old self, self)
+    and @first_kept == old @first_kept
+  claim @installed == old @installed
+  claim if is_valid(old self) { is_safe_change(old self, self) }
+
+  latest = @outdated_after else return
+  freed = @standing_promises.remove_range(:between(latest + 1, paxos.max_slot + 1), limit: max_rows)
+  if freed.size < max_rows { @outdated_after = none }
 }
 
 // ## Votes
@@ -281,7 +320,7 @@ fn State.is_decided(self, at: Boundary) -> Bool {
 // Trims all the slots before `end`, but frees no more than `max_rows` rows of each table. Returns
 // true if none are left to free. Only the first call for an `end` can be refused, so no other
 // request can stop a long trim partway.
-pub fn State.trim_toward(edit self, end: Slot, max_rows: Size) -> Bool fails Refusal {
+pub fn State.trim_toward(edit self, end: Slot, max_rows: StepSize) -> Bool fails Refusal {
   claim succeeds == (end <= ((old @installed)?.id.slot else old @first_undecided))
   claim if fails refusal and is_valid(old self) {
     match old @installed {
@@ -310,9 +349,14 @@ pub fn State.trim_toward(edit self, end: Slot, max_rows: Size) -> Bool fails Ref
   while @is_decided(@first_undecided) { @first_undecided += 1 }
   if not @has_trimmed_rows() { return true }
 
-  // A standing promise that began in the trimmed slots still covers those that are kept.
-  @standing_promises.put(@first_kept, @standing_promise(@first_kept))
-  _ = @standing_promises.remove_range(:before(@first_kept), limit: max_rows)
+  if @outdated_after is not none {
+    @free_outdated_promises(max_rows)  // The row that outdates them may be one to be trimmed.
+  } else {
+    // A standing promise that began in the trimmed slots still covers those that are kept.
+    @standing_promises.put(@first_kept, @standing_promise(@first_kept))
+    _ = @standing_promises.remove_range(:before(@first_kept), limit: max_rows)
+  }
+
   _ = @entries.remove_range(:before(@first_kept), limit: max_rows)
   not @has_trimmed_rows()
 }

@@ -8,7 +8,7 @@ import server/listener
 import server/rules
 import server/saved_state { Database }
 import ./parts { Parts }
-import ./paxos { Boundary, Entry, Hole, Refusal, Slot, Undecided }
+import ./paxos { Ballot, Boundary, Entry, Hole, Refusal, Slot, Undecided }
 import ./protocol { Request }
 import ./reply { Reply }
 import ./safety { decision_in, is_in_a_hole, is_valid, says_trimmed }
@@ -127,7 +127,7 @@ fn answer(edit connection: listener.Connection, files: Parts, request: Request) 
 
   // The state is asked for no change but the one in the request.
   claim before State.prepare(_, ballot, slot) { request == :prepare(ballot, slot) }
-  claim before State.prepare_from(_, ballot, first) { request == :prepare_from(ballot, first) }
+  claim before State.prepare_from(_, ballot, first, _) { request == :prepare_from(ballot, first) }
   claim before State.accept(_, ballot, slot, value) { request == :accept(ballot, slot, value) }
   claim before State.learn(_, slot, value) { request == :learn(slot, value) }
   claim before State.trim_toward(_, end, _) { request == :trim(end) }
@@ -143,7 +143,7 @@ fn answer(edit connection: listener.Connection, files: Parts, request: Request) 
       "PROMISED {ballot} {slot}\n"
     }
     :prepare_from(ballot, first) => {
-      entries = change_at(first, state => state.prepare_from(ballot, first))
+      entries = promise_from(ballot, first)
       add_entries(edit connection, edit reply, entries, first, paxos.max_slot)
       "PROMISED-FROM {ballot} {first}\n"
     }
@@ -220,6 +220,29 @@ fn change_at<T: Copy + Owned>(
     if slot == state.first_kept { tx.allow_when_full() }
     apply(edit state)
   })
+}
+
+// Returns the entries to report, once the promise is on disk and those that it outdates are freed.
+fn promise_from(ballot: Ballot, first: Slot) -> Entries {
+  loop {
+    entries = change_at(first, state => state.prepare_from(ballot, first, rows_per_step)) else {
+      free_outdated_promises()
+      continue
+    }
+
+    // The promise holds either way, so the proposer should hear of it.
+    free_outdated_promises() catch e { Log.line("can't free the outdated promises yet: {e}") }
+    return entries
+  }
+}
+
+fn free_outdated_promises() {
+  while database.state().outdated_after is not none {
+    database.change(rules.no_caller(), (state, tx) => {
+      tx.allow_when_full()
+      state.free_outdated_promises(rows_per_step)
+    })
+  }
 }
 
 // Returns true once every slot before `end` is trimmed, and its memory is free.
