@@ -89,3 +89,14 @@ pub fn expect_each(count: Int, exchange: fn(Int) -> (Text, Text)) {
     }
   )
 }
+
+// Returns false if there's no room for the request. Otherwise it has to get this reply.
+pub fn fits(edit client: listener.Connection, request: Str, reply: Str) -> Bool {
+  client.send("{request}\n")
+  line = receive(edit client)
+  if line != reply and line != "ERROR full" {
+    panic("expected {reply}, got {line.first_bytes(50)}")
+  }
+
+  line == reply
+}

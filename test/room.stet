@@ -1,0 +1,77 @@
+// Checks that a trim makes room without a restart, when the slots that are kept arrived among those
+// that are trimmed.
+import tasks
+import server/listener
+import ./harness { expect_lines, expect_reply, fits, start_server, stop_server, with_client }
+
+const first_vote = 1_000_000
+
+// A member that learns old slots while it votes in new ones.
+type Member { learned: Int = 0, vote_sizes: List<Int> = [] }
+
+fn Member.learn(edit self, edit client: listener.Connection, size: Int) -> Bool {
+  if not fits(edit client, "LEARN {@learned} {"v".repeat(size)}", "LEARNED {@learned}") {
+    return false
+  }
+
+  @learned += 1
+  true
+}
+
+fn Member.vote(edit self, edit client: listener.Connection, ballot: Int, size: Int) -> Bool {
+  at = "{ballot} {first_vote + @vote_sizes.size}"
+  if not fits(edit client, "ACCEPT {at} {"v".repeat(size)}", "ACCEPTED {at}") { return false }
+  @vote_sizes.push(size)
+  true
+}
+
+fn Member.fill(edit self, edit client: listener.Connection, size: Int, learns_per_vote: Int) {
+  loop {
+    for _ in 0..learns_per_vote {
+      if not @learn(edit client, size) { return }
+    }
+
+    if not @vote(edit client, 5, size) { return }
+  }
+}
+
+fn Member.trim(self, edit client: listener.Connection) {
+  expect_reply(edit client, "TRIM {@learned}", ["TRIMMED {@learned}"])
+}
+
+fn Member.expect_room_soon(edit self, edit client: listener.Connection) {
+  deadline = Clock.monotonic() + 10s
+  while not @vote(edit client, 5, 1) {
+    if Clock.monotonic() > deadline { panic("there's still no room after a trim") }
+    _ = tasks.sleep(100ms)
+  }
+}
+
+fn Member.expect_votes(self, edit client: listener.Connection) {
+  for number, size in @vote_sizes {
+    expect_lines(edit client, ["VOTE {first_vote + number} 5 {"v".repeat(size)}"])
+  }
+}
+
+fn check_a_member_that_caught_up_has_room() {
+  server = start_server("caught-up", limit: "64M")
+  var member = Member {}
+  with_client(client => {
+    for size in [1100, 4000] {
+      member.fill(edit client, size, learns_per_vote: 7)
+      member.trim(edit client)
+    }
+
+    member.expect_room_soon(edit client)
+    client.send("PREPARE-FROM 6 {first_vote}\n")
+    member.expect_votes(edit client)
+    expect_lines(edit client, ["PROMISED-FROM 6 {first_vote}"])
+    for count in 0..5000 {
+      if not member.vote(edit client, 6, 4000) { panic("only {count} more values fit") }
+    }
+  })
+
+  stop_server(server)
+}
+
+fn main() { check_a_member_that_caught_up_has_room() }
