@@ -1,8 +1,11 @@
 // Checks that a trim makes room without a restart, when the slots that are kept arrived among those
 // that are trimmed.
+import random
 import tasks
 import server/listener
-import ./harness { expect_lines, expect_reply, fits, start_server, stop_server, with_client }
+import ./harness {
+  expect_lines, expect_reply, fits, max_value_size, start_server, stop_server, with_client,
+}
 
 const first_vote = 1_000_000
 
@@ -74,4 +77,47 @@ fn check_a_member_that_caught_up_has_room() {
   stop_server(server)
 }
 
-fn main() { check_a_member_that_caught_up_has_room() }
+// Votes for the largest values until there's no room, and returns how many bytes that took.
+fn Member.use_up_room(edit self, edit client: listener.Connection) -> Int {
+  var bytes = 0
+  while @vote(edit client, 5, max_value_size) { bytes += max_value_size }
+  bytes
+}
+
+// A restart packs the rows as well as they can be. So whatever sizes were mixed, and however, it
+// should find little room that the trims didn't, and every vote.
+fn check_a_restart_makes_little_more_room(seed: u64) {
+  var rng = random.new(seed), member = Member {}
+  trimmed = start_server("mixed-{seed}", limit: "64M")
+  with_client(client => {
+    for _ in 0..2 {
+      size = (1000 + rng.below(1000)) << rng.below(5)
+      member.fill(edit client, size, learns_per_vote: 2 + rng.below(12))
+      member.trim(edit client)
+    }
+
+    member.expect_room_soon(edit client)
+    _ = member.use_up_room(edit client)
+  })
+
+  stop_server(trimmed)
+
+  server = start_server("mixed-{seed}", limit: "64M")
+  with_client(client => {
+    room = member.use_up_room(edit client)
+    if room > 6 << 20 {
+      panic("with seed {seed}, a restart made room for {room >> 20} MB more")
+    }
+
+    client.send("READ {first_vote} {2 * first_vote}\n")
+    member.expect_votes(edit client)
+    expect_lines(edit client, ["END"])
+  })
+
+  stop_server(server)
+}
+
+fn main() {
+  for seed in 0..4 { check_a_restart_makes_little_more_room(u64(seed)) }
+  check_a_member_that_caught_up_has_room()
+}
