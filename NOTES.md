@@ -21,6 +21,7 @@
 - A change to any slot but the oldest gets `ERROR full` once 70% of memory, less 4 MB, is used, even if it's a repeat, unless it would be refused anyway. The rest is kept so that a snapshot can pass through, and so that a hole in the oldest slot can be filled and trimmed. On a full disk, filling it only works for small values.
 - When memory is short, a request of over 16 KiB waits its turn. So does a change to one slot that holds more than that, and a `GET-PART` that has a part to send. If the wait is too long, or a line stops arriving partway, it gets `ERROR busy`. A client that then reads none of such a reply for 2 s is disconnected.
 - A trim takes effect all at once, and then frees its slots' memory in steps of 5,000. If it isn't confirmed, it may have left some for the next trim to free.
+- Trims may leave the kept slots scattered in memory. The server checks for that once a sixteenth of the memory limit has been trimmed, or a sixty-fourth if it's still full, and then repacks them by saving each again. That changes no answer, and other requests go on between its steps of 1 MB. The `TRIM` that sets it off waits up to 2 s for it. It pauses while a report is being sent, and needs room on the disk.
 - A `PREPARE-FROM` takes effect all at once too, and then frees the earlier ones that it outdates, in steps of 5,000. If a crash or the disk stops that, a later `PREPARE-FROM` or trim frees the rest.
 - A trim of slots that are already trimmed succeeds, and changes no slot.
 - `PUT-PART`, `INSTALL` and `DROP` run one at a time, across all connections. Other requests don't wait for them.

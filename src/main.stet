@@ -8,13 +8,14 @@ import tasks
 import server/listener
 import server/saved_state
 import server/store
+import ./memory
 import ./parts { Parts }
 import ./snapshots
 import ./state { database, State }
 import ./talk
 
-// Only a request changes what's stored.
-claim never uses saved_state.Database.change except [talk.answer]
+// Only a request changes what's stored. Repacking saves the same rows again.
+claim never uses saved_state.Database.change except [talk.answer, memory.repack]
 
 // However many rows are stored, they're only removed a step at a time.
 claim before store.Table.remove_range(_, _, limit) { limit <= state.rows_per_step }
@@ -42,7 +43,7 @@ fn run_listener(address: net.Address, files: Parts) {
     talk.send_goodbye,
     background: () => {
       snapshots.finish_dropping(files)
-      snapshots.keep_discarding(files)
+      _ = tasks.all(() => snapshots.keep_discarding(files), memory.keep_repacking)
     },
   )
   if not has_listened { tasks.quit(1) }

@@ -23,6 +23,8 @@ pub data Entry {
   decision: Value? = none,
 } where (vote?.ballot else 0) <= promised
 
+pub fn Entry.value_bytes(self) -> Size { (@vote?.value.size else 0) + (@decision?.size else 0) }
+
 pub fn Entry.is_decided_against(self, value: Value) -> Bool {
   @decision is some(decision) and decision != value
 }

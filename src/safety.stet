@@ -224,6 +224,18 @@ pub spec fn decides_only(before: State, after: State, asked: Slot) -> Bool {
   }
 }
 
+// Nothing at all has changed, even among the trimmed slots.
+pub spec fn same_rows(before: State, after: State) -> Bool {
+  (every slot: Slot {
+    after.entries.row(slot) == before.entries.row(slot)
+      and after.standing_promises.row(slot) == before.standing_promises.row(slot)
+  })
+    and after.outdated_after == before.outdated_after
+    and after.first_kept == before.first_kept
+    and after.first_undecided == before.first_undecided
+    and after.installed == before.installed
+}
+
 // ## Refusals
 // A proposer acts on a refusal's number, so these say just what it is.
 

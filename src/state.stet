@@ -60,8 +60,7 @@ fn State.entry(self, slot: Slot) -> Entry fails Refusal {
 }
 
 pub fn State.value_bytes_in(self, slot: Slot) -> Size {
-  @entries.read(slot, entry => (entry.vote?.value.size else 0) + (entry.decision?.size else 0))
-    else 0
+  @entries.read(slot, Entry.value_bytes) else 0
 }
 
 // Returns the entries for a report that begins at `first`. That copies no rows, and later changes
@@ -366,6 +365,24 @@ fn State.has_trimmed_rows(self) -> Bool {
 
   not @entries.all().before(@first_kept).limit(1).keys().is_empty()
     or not @standing_promises.all().before(@first_kept).limit(1).keys().is_empty()
+}
+
+// Saves the rows from `first` up to `end` again, which moves them in memory (memory.stet).
+pub fn State.repack(edit self, first: Slot, end: Boundary) {
+  claim safety.same_rows(old self, self)
+  claim if is_valid(old self) { is_safe_change(old self, self) }
+
+  for slot in @entries.keys_in(:between(first, end)) {
+    invariant safety.same_rows(old self, self)
+
+    @entries.put(slot, @entries.get(slot) else panic("the walk found this row"))
+  }
+
+  for slot in @standing_promises.keys_in(:between(first, end)) {
+    invariant safety.same_rows(old self, self)
+
+    @standing_promises.put(slot, @standing_promises.get(slot) else panic("the walk found this row"))
+  }
 }
 
 // ## Snapshots

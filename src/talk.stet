@@ -3,10 +3,10 @@
 import error
 import io
 import net
-import server/config
 import server/listener
 import server/rules
 import server/saved_state { Database }
+import ./memory
 import ./parts { Parts }
 import ./paxos { Ballot, Boundary, Entry, Hole, Refusal, Slot, Undecided }
 import ./protocol { Request }
@@ -17,12 +17,6 @@ import ./state { database, Entries, rows_per_step, State }
 import ./wire
 
 const short_line_size = 16 << 10
-
-// Enough for a vote and a decision, and for the copies that are made while they're saved.
-const room_for_oldest_slot = 8 * paxos.max_value_size
-
-// Enough for a part to pass through a full server, while a crowd of others wait their turn.
-const room_for_parts = 8 * paxos.max_value_size
 
 pub const options: listener.Options = listener.Options {
   idle_timeout: 10m,
@@ -165,6 +159,7 @@ fn answer(edit connection: listener.Connection, files: Parts, request: Request) 
     }
     :trim(end) => {
       while not trim_one_step(end) {}
+      memory.repack_after_trim()
       "TRIMMED {end}\n"
     }
     :status => {
@@ -205,8 +200,7 @@ fn change_at<T: Copy + Owned>(
   slot: Slot,
   apply: pure fn(edit State) -> T fails Refusal uses nothing,
 ) -> T {
-  if slot > database.state().first_kept
-      and not config.has_memory_for_growth(room_for_oldest_slot + room_for_parts) {
+  if slot > database.state().first_kept and memory.is_full() {
     // A refusal comes before a lack of room, so try the request on a copy, which shares its rows.
     // Trying it in a change would make it wait, and many waiting values would use up the rest.
     var scratch = copy database.state().value
@@ -247,10 +241,14 @@ fn free_outdated_promises() {
 
 // Returns true once every slot before `end` is trimmed, and its memory is free.
 fn trim_one_step(end: Slot) -> Bool {
-  database.change(rules.no_caller(), (state, tx) => {
+  bytes = memory.bytes_in_trim_step(end)
+  is_done = database.change(rules.no_caller(), (state, tx) => {
     tx.allow_when_full()
     state.trim_toward(end, rows_per_step)
   })
+
+  memory.count_trimmed(bytes)
+  is_done
 }
 
 // The values are added from where they are, since a copy would be held until the client had read
@@ -278,6 +276,7 @@ fn add_entries(
     reply.written() == old reply.written() + wire.report(entries, first, last)
   }
 
+  _report = memory.Report()
   spec var done: Int = first - 1
   for row in entries.all().from(first).through(last) {
     invariant done == first - 1 or first <= done <= last
@@ -324,6 +323,7 @@ fn add_holes(
   }
 
   entries = saved.snapshot_from(first)
+  _report = memory.Report()
   spec var holes = List<Hole>()
   var next: Boundary = max(first, saved.first_undecided)
   for row in entries.all().from(next) {

@@ -38,7 +38,7 @@ pub fn kill_server(server: exec.Child) {
   if exec.stop(server, :kill, 10s) is not :killed(_) { panic("the server wasn't killed") }
 }
 
-pub fn with_client(work: fn(edit listener.Connection) fails listener.EndReason) {
+pub fn with_client<E>(work: fn(edit listener.Connection) fails E) {
   socket = net.connect("127.0.0.1", port())
   var client = listener.wrap_outgoing(socket.id(), 60s)
   work(edit client)

@@ -4,7 +4,8 @@ import random
 import tasks
 import server/listener
 import ./harness {
-  expect_lines, expect_reply, fits, max_value_size, start_server, stop_server, with_client,
+  expect_lines, expect_reply, fits, kill_server, max_value_size, start_server, stop_server,
+  with_client,
 }
 
 const first_vote = 1_000_000
@@ -43,8 +44,12 @@ fn Member.trim(self, edit client: listener.Connection) {
 }
 
 fn Member.expect_room_soon(edit self, edit client: listener.Connection) {
+  retry_while_full(() => @vote(edit client, 5, 1))
+}
+
+fn retry_while_full(attempt: fn() -> Bool fails listener.EndReason) {
   deadline = Clock.monotonic() + 10s
-  while not @vote(edit client, 5, 1) {
+  while not attempt() {
     if Clock.monotonic() > deadline { panic("there's still no room after a trim") }
     _ = tasks.sleep(100ms)
   }
@@ -117,7 +122,61 @@ fn check_a_restart_makes_little_more_room(seed: u64) {
   stop_server(server)
 }
 
+// The report holds on to the rows until it has been read. Then others change the kept slots while
+// those are being repacked, and none of that may be lost.
+fn check_a_trim_makes_room_once_a_slow_report_ends() {
+  killed = start_server("report", limit: "64M")
+  var member = Member {}
+  size = 6000
+  with_client(reader => with_client(client => {
+    member.fill(edit client, size, learns_per_vote: 3)
+    reader.send("READ 0 {2 * first_vote}\n")
+    expect_lines(edit reader, ["DECIDED 0 {"v".repeat(size)}"])
+    member.trim(edit client)
+    _ = tasks.sleep(1s)
+    largest = "v".repeat(max_value_size)
+    expect_reply(edit client, "LEARN {member.learned} {largest}", ["LEARNED {member.learned}"])
+
+    for slot in 1..member.learned {
+      expect_lines(edit reader, ["DECIDED {slot} {"v".repeat(size)}"])
+    }
+
+    member.expect_votes(edit reader)
+    expect_lines(edit reader, ["END"])
+  }))
+
+  count = member.vote_sizes.size
+  _ = tasks.map_index(8, number => with_client(client => {
+    for slot in first_vote + number..first_vote + count by 8 {
+      retry_while_full(() => fits(edit client, "LEARN {slot} d", "LEARNED {slot}"))
+    }
+  }))
+
+  with_client(client => {
+    for slot in 2 * first_vote..2 * first_vote + 80 {
+      retry_while_full(
+        () => fits(edit client, "LEARN {slot} {"v".repeat(max_value_size)}", "LEARNED {slot}")
+      )
+    }
+  })
+
+  kill_server(killed)
+
+  server = start_server("report", limit: "64M")
+  with_client(client => {
+    client.send("READ {first_vote} {first_vote + count}\n")
+    for slot in first_vote..first_vote + count {
+      expect_lines(edit client, ["VOTE {slot} 5 {"v".repeat(size)}", "DECIDED {slot} d"])
+    }
+
+    expect_lines(edit client, ["END"])
+  })
+
+  stop_server(server)
+}
+
 fn main() {
+  check_a_trim_makes_room_once_a_slow_report_ends()
   for seed in 0..4 { check_a_restart_makes_little_more_room(u64(seed)) }
   check_a_member_that_caught_up_has_room()
 }
