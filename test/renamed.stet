@@ -1,0 +1,45 @@
+// Checks that what's confirmed is there after a restart, even if the data folder was renamed while
+// the server ran.
+import io
+import server/listener
+import ./harness { expect_reply, kill_server, receive, start_server, stop_server, with_client }
+
+fn ask(edit client: listener.Connection, request: Str) -> Text {
+  client.send("{request}\n")
+  receive(edit client)
+}
+
+fn check_snapshots_hold_in_a_renamed_folder() {
+  killed = start_server("d", limit: "64M")
+  var replies = List<Text>()
+  with_client(client => {
+    expect_reply(edit client, "PUT-PART 5 a 0 x", ["STORED 5 a 0"])
+    expect_reply(edit client, "INSTALL 5 a 1", ["INSTALLED 5 a 1"])
+    expect_reply(edit client, "PUT-PART 9 bad 0 x", ["STORED 9 bad 0"])
+    io.rename("d", "d2")
+    client.send("DROP 9 bad\nPUT-PART 6 b 0 y\nINSTALL 6 b 1\nTRIM 6\n")
+    for _ in 0..4 { replies.push(receive(edit client)) }
+  })
+
+  kill_server(killed)
+  if io.exists("d") { panic("something was made under the old name") }
+
+  server = start_server("d2", limit: "64M")
+  with_client(client => {
+    if not replies.has("INSTALLED 6 b 1") and ask(edit client, "SNAPSHOT") == "SNAPSHOT 5 a 1" {
+      expect_reply(edit client, "GET-PART 5 a 0", ["PART 5 a 0 x"])
+    } else {
+      expect_reply(edit client, "SNAPSHOT", ["SNAPSHOT 6 b 1"])
+      expect_reply(edit client, "GET-PART 6 b 0", ["PART 6 b 0 y"])
+    }
+
+    if replies.has("TRIMMED 6") { expect_reply(edit client, "STATUS", ["STATUS 6 6"]) }
+    if replies.has("DROPPED 9 bad") {
+      expect_reply(edit client, "INSTALL 9 bad 1", ["REFUSED missing 0"])
+    }
+  })
+
+  stop_server(server)
+}
+
+fn main() { check_snapshots_hold_in_a_renamed_folder() }
