@@ -2,6 +2,7 @@
 //
 // A durable Paxos acceptor for a log of decisions. README.md describes its protocol.
 import cli
+import io
 import net
 import system
 import tasks
@@ -34,6 +35,13 @@ data Options is cli.Cli {
 }
 
 fn run_listener(address: net.Address, files: Parts) {
+  // The data folder's name may come to mean another folder, or none. So once the server has
+  // started, files are only reached through the store, or a folder that's already open.
+  claim never uses files except [
+    saved_state.Store, io.Folder.exists, io.Folder.list_names, io.Folder.make_folders,
+    io.Folder.read, io.Folder.remove_tree, io.Folder.rename, io.Folder.save_new, io.Folder.sync,
+  ]
+
   has_listened = listener.serve(
     address.host,
     address.port,
