@@ -27,6 +27,7 @@
 - `PUT-PART`, `INSTALL` and `DROP` run one at a time, across all connections. Other requests don't wait for them.
 - The disk space of a discarded snapshot is freed in the background, starting within a second of the install, or of the next start. A `DROP` of a superseded snapshot succeeds, and leaves its space to be freed in that way.
 - Any other drop takes effect all at once, and frees its disk space before it's confirmed. If it isn't confirmed, it has removed all of the parts or none, and may have left their space for the next such drop, or the next start, to free.
+- If the data folder is renamed while the server runs, whatever it confirms is in the renamed folder, and it touches nothing under the old name. The store soon notices, and from then on promises, votes, decisions, trims and installs get `ERROR storage`, until the name is put back or the server is started on the new one.
 - An abandoned snapshot doesn't expire. It stays until it's dropped or superseded.
 - A part that was damaged on the disk gets `ERROR storage` when it's read or sent again, and so does a lost part of the installed snapshot. `INSTALL` and startup don't read the parts, so they don't notice damage. To mend it, drop the snapshot and send it again, or if it's installed, install a later one.
 - A `READ` whose last slot comes before its first isn't a request, so it gets `ERROR syntax`.

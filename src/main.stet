@@ -6,6 +6,7 @@ import io
 import net
 import system
 import tasks
+import unix
 import server/listener
 import server/saved_state
 import server/store
@@ -38,8 +39,17 @@ fn run_listener(address: net.Address, files: Parts) {
   // The data folder's name may come to mean another folder, or none. So once the server has
   // started, files are only reached through the store, or a folder that's already open.
   claim never uses files except [
-    saved_state.Store, io.Folder.exists, io.Folder.list_names, io.Folder.make_folders,
-    io.Folder.read, io.Folder.remove_tree, io.Folder.rename, io.Folder.save_new, io.Folder.sync,
+    saved_state.Store,
+    io.Folder.exists,
+    io.Folder.list_names,
+    io.Folder.make_folders,
+    io.Folder.read,
+    io.Folder.remove_tree,
+    io.Folder.rename,
+    io.Folder.save_new,
+    io.Folder.sync,
+    unix.FileControl.reopen,
+    io.File.sync,
   ]
 
   has_listened = listener.serve(
@@ -63,7 +73,11 @@ fn main() {
   system.private_file_modes()  // so that this machine's other users can't read what it saves
   options = cli.read<Options>("acceptor")
   folder = options.data.path()
+
+  // The folder could be renamed while the store loads, so open it first if it's there.
+  existing: Parts? = Parts.open(folder) catch io.Error { reason: :missing, .. } { none }
   with saved_state.Store = database.open_in(folder) {
-    database.upkeep().run(() => run_listener(options.listen, Parts(folder)))
+    files = existing else Parts.open(folder)
+    database.upkeep().run(() => run_listener(options.listen, files))
   }
 }

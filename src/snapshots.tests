@@ -463,6 +463,16 @@ test "a drop whose sync fails isn't confirmed" {
   })
 }
 
+test "a part whose sync fails isn't confirmed, and can be sent again" {
+  with_server(() => {
+    set_disk_fault(:error)
+    expect send("ann", "PUT-PART 9 s 0 red") == "ERROR storage"
+
+    set_disk_fault(:ok)
+    expect_replies([("PUT-PART 9 s 0 red", "STORED 9 s 0"), ("DROP 9 s", "DROPPED 9 s")])
+  })
+}
+
 fn send_three_wrong_parts() {
   for index in 0..3 {
     expect_replies([("PUT-PART 9 s {index} wrong", "STORED 9 s {index}")])

@@ -1,6 +1,7 @@
 // Checks that what's confirmed is there after a restart, even if the data folder was renamed while
 // the server ran.
 import io
+import tasks
 import server/listener
 import ./harness { expect_reply, kill_server, receive, start_server, stop_server, with_client }
 
@@ -42,4 +43,37 @@ fn check_snapshots_hold_in_a_renamed_folder() {
   stop_server(server)
 }
 
-fn main() { check_snapshots_hold_in_a_renamed_folder() }
+fn names_in(folder: Path) -> List<Text> { io.walk(folder, _ => true).map(entry => entry.name) }
+
+// Another member's folder takes the old name, and has snapshots that this one drops and discards.
+fn check_a_folder_with_the_old_name_is_left_alone() {
+  for folder in ["other", "first"] {
+    server = start_server(folder)
+    with_client(client => {
+      for id in ["5 a", "6 b", "9 c"] {
+        expect_reply(edit client, "PUT-PART {id} 0 {folder}", ["STORED {id} 0"])
+      }
+    })
+
+    stop_server(server)
+  }
+
+  server = start_server("first")
+  before = names_in("other")
+  with_client(client => {
+    expect_reply(edit client, "INSTALL 6 b 1", ["INSTALLED 6 b 1"])
+    io.rename("first", "second")
+    io.rename("other", "first")
+    expect_reply(edit client, "GET-PART 6 b 0", ["PART 6 b 0 first"])
+    for request in ["DROP 9 c", "PUT-PART 10 d 0 x"] { _ = ask(edit client, request) }
+  })
+
+  _ = tasks.sleep(2s)
+  stop_server(server)
+  if names_in("first") != before { panic("the other folder was changed") }
+}
+
+fn main() {
+  check_snapshots_hold_in_a_renamed_folder()
+  check_a_folder_with_the_old_name_is_left_alone()
+}
