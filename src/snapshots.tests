@@ -188,6 +188,40 @@ test "an installed part that's damaged or lost is neither sent nor replaced" {
       ("PUT-PART 9 s 0 green", "ERROR storage"),
       ("GET-PART 9 s 0", "ERROR storage"),
       ("GET-PART 9 s 1", "PART 9 s 1 blue"),
+      (
+        "INSTALL 9 s 2",
+        if read_file(file) is none { "REFUSED missing 0" } else { "INSTALLED 9 s 2" },
+      ),
+    ])
+  })
+}
+
+test "a damaged snapshot doesn't replace a good one, and can be dropped and sent again" {
+  with_server(() => {
+    expect_replies([
+      ("PUT-PART 5 a 0 x", "STORED 5 a 0"),
+      ("INSTALL 5 a 1", "INSTALLED 5 a 1"),
+      ("PUT-PART 9 b 0 y", "STORED 9 b 0"),
+      ("PUT-PART 9 b 1 z", "STORED 9 b 1"),
+    ])
+
+    file = "data/snapshot-9-62/1"
+    saved = read_file(file) else panic("the part has no file")
+    write_file(file, each("", saved.replace("z", "y")))
+    expect_replies([
+      ("INSTALL 9 b 3", "REFUSED missing 2"),
+      ("INSTALL 9 b 1", "REFUSED conflict"),
+      ("INSTALL 9 b 2", "ERROR storage"),
+      ("TRIM 9", "REFUSED uncovered 5"),
+    ])
+
+    wait(5s)  // long enough for a superseded snapshot to be discarded
+    expect_replies([
+      ("GET-PART 5 a 0", "PART 5 a 0 x"),
+      ("DROP 9 b", "DROPPED 9 b"),
+      ("PUT-PART 9 b 0 y", "STORED 9 b 0"),
+      ("PUT-PART 9 b 1 z", "STORED 9 b 1"),
+      ("INSTALL 9 b 2", "INSTALLED 9 b 2"),
     ])
   })
 }
