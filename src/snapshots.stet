@@ -50,6 +50,13 @@ pub fn install(files: Parts, snapshot: Snapshot) {
       }
   }
 
+  // The harm to rule out: installing a snapshot that couldn't then be handed out whole.
+  claim before State.install(_, _, _) {
+    every index: PartIndex {
+      if index < snapshot.count { Parts.read(_, snapshot.id, index) returned some(_) }
+    }
+  }
+
   one_at_a_time(() => {
     saved = files.indexes(snapshot.id)
     files.sync(snapshot.id)
