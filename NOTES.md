@@ -16,6 +16,7 @@
 10. Nothing that follows a bad line on a connection is run. That's all that stops a web page from having a browser send requests.
 11. An installed snapshot is whole, and is exactly the parts sent under its slot and name since they were last dropped, whatever crashes or races.
 12. Once there's a snapshot, it and the kept slots leave no gap, and its slot never goes down.
+13. A good snapshot never gives way to one that's already damaged.
 
 ## Other rules
 - A change to any slot but the oldest gets `ERROR full` once 70% of memory, less 4 MB, is used, even if it's a repeat, unless it would be refused anyway. The rest is kept so that a snapshot can pass through, and so that a hole in the oldest slot can be filled and trimmed. On a full disk, filling it only works for small values.
@@ -29,7 +30,7 @@
 - Any other drop takes effect all at once, and frees its disk space before it's confirmed. If it isn't confirmed, it has removed all of the parts or none, and may have left their space for the next such drop, or the next start, to free.
 - If the data folder is renamed while the server runs, whatever it confirms is in the renamed folder, and it touches nothing under the old name. The store soon notices, and from then on promises, votes, decisions, trims and installs get `ERROR storage`, until the name is put back or the server is started on the new one.
 - An abandoned snapshot doesn't expire. It stays until it's dropped or superseded.
-- A part that was damaged on the disk gets `ERROR storage` when it's read or sent again, and so does a lost part of the installed snapshot. `INSTALL` and startup don't read the parts, so they don't notice damage. To mend it, drop the snapshot and send it again, or if it's installed, install a later one.
+- A part that was damaged on the disk gets `ERROR storage` when it's read or sent again, and so does a lost part of the installed snapshot. An `INSTALL` that isn't refused reads every part first, so other parts and drops wait for that. Startup and a repeat of the last install don't read them, so they don't notice damage. To mend it, drop the snapshot and send it again, or if it's installed, install a later one.
 - A `READ` whose last slot comes before its first isn't a request, so it gets `ERROR syntax`.
 - A report shows the slots as they were when its request took effect, however slowly it's read.
 - A connection is closed after 10 minutes of silence, if a request takes over a minute to arrive, or if none of a reply is read for a minute.

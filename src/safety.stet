@@ -57,6 +57,12 @@ pub spec fn has_parts_before(saved: Set<PartIndex>, end: Int) -> Bool {
   }
 }
 
+pub spec fn can_install(state: State, snapshot: Snapshot, saved: Set<PartIndex>) -> Bool {
+  is_wanted(state, snapshot.id)
+    and not is_in_conflict(state, snapshot, saved)
+    and has_parts_before(saved, snapshot.count)
+}
+
 // ## Valid states
 
 pub spec fn is_valid(state: State) -> Bool {
@@ -274,4 +280,19 @@ pub spec fn says_unwanted(state: State, refusal: Refusal, id: SnapshotId) -> Boo
 
 pub spec fn says_missing(refusal: Refusal, saved: Set<PartIndex>) -> Bool {
   refusal is :missing(index) and not saved.has(index) and has_parts_before(saved, index)
+}
+
+pub spec fn says_cannot_install(
+  state: State,
+  refusal: Refusal,
+  snapshot: Snapshot,
+  saved: Set<PartIndex>,
+) -> Bool {
+  if not is_wanted(state, snapshot.id) {
+    says_unwanted(state, refusal, snapshot.id)
+  } else if is_in_conflict(state, snapshot, saved) {
+    refusal is :conflict
+  } else {
+    says_missing(refusal, saved)
+  }
 }

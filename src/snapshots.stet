@@ -27,7 +27,7 @@ pub fn put_part(files: Parts, id: SnapshotId, index: PartIndex, value: Value) {
     is_installed = change(state => state.admit_part(id, index))
 
     saved = files.read(id, index) else {
-      if is_installed { fail lost_part(index) }
+      if is_installed { fail lost_part(id, index) }
       return files.save(id, index, value)
     }
 
@@ -38,11 +38,12 @@ pub fn put_part(files: Parts, id: SnapshotId, index: PartIndex, value: Value) {
 
 // One change to the store installs it, so a crash leaves the old snapshot or the new.
 pub fn install(files: Parts, snapshot: Snapshot) {
+  claim if succeeds { Database.change returned _ and Database.change never failed }
   claim if succeeds {
-    Database.change returned _ and State.install(_, snapshot) returned _
+    State.install(_, snapshot, _) returned _ or State.admit_install(_, snapshot, _) returned true
   }
 
-  claim before State.install(_, its_snapshot, saved) {
+  claim before State.admit_install(_, its_snapshot, saved) {
     its_snapshot == snapshot
       and Parts.sync(_, snapshot.id) returned _
       and any Parts.indexes(_, id) returned listed {
@@ -60,8 +61,32 @@ pub fn install(files: Parts, snapshot: Snapshot) {
   one_at_a_time(() => {
     saved = files.indexes(snapshot.id)
     files.sync(snapshot.id)
+
+    // A refusal comes before any damage, and a repeat has no good snapshot to replace.
+    is_installed = change(state => state.admit_install(snapshot, saved))
+    if is_installed { return }
+
+    check_parts(files, snapshot)
     change(state => state.install(snapshot, saved))
   })
+}
+
+// Fails if any part is damaged. They're read one at a time, since they may not all fit in memory.
+fn check_parts(files: Parts, snapshot: Snapshot) {
+  claim if succeeds {
+    every index: PartIndex {
+      if index < snapshot.count { Parts.read(_, snapshot.id, index) returned some(_) }
+    }
+  }
+
+  for next in 0..snapshot.count {
+    invariant every index: PartIndex {
+      if index < next { Parts.read(_, snapshot.id, index) returned some(_) }
+    }
+
+    if not tasks.yield_now() { fail error.new(503, "the install was canceled") }
+    if files.read(snapshot.id, next) is none { fail lost_part(snapshot.id, next) }
+  }
 }
 
 // Returns once no crash can bring the snapshot's parts back.
@@ -105,7 +130,7 @@ pub fn get_part(files: Parts, id: SnapshotId, index: PartIndex) -> Value {
   check_installed(id, index)
   files.read(id, index) else {
     check_installed(id, index)  // It may have just been replaced and discarded.
-    fail lost_part(index)
+    fail lost_part(id, index)
   }
 }
 
@@ -113,8 +138,8 @@ fn check_installed(id: SnapshotId, index: PartIndex) {
   if not database.state().has_installed_part(id, index) { fail Refusal.unknown }
 }
 
-fn lost_part(index: PartIndex) -> error.Error {
-  error.new(500, "part {index} of the installed snapshot is missing")
+fn lost_part(id: SnapshotId, index: PartIndex) -> error.Error {
+  error.new(500, "part {index} of a snapshot for slot {id.slot} is missing")
 }
 
 // Frees the disk space of superseded snapshots, after each install and each start, until it's

@@ -1,8 +1,9 @@
 // These tests run the real main on a simulated network, disk and clock.
+import random
 import tasks
 import server/scenarios {
-  becomes_true, close, count_files_containing, kill, power_loss, read_file, remove_file,
-  set_disk_fault, start, wait, write_bytes, write_file,
+  becomes_true, close, count_files_containing, kill, power_loss, read_file, read_file_bytes,
+  remove_file, set_disk_fault, start, wait, write_bytes, write_file,
 }
 import ./main { send, with_server }
 
@@ -223,6 +224,27 @@ test "a damaged snapshot doesn't replace a good one, and can be dropped and sent
       ("PUT-PART 9 b 1 z", "STORED 9 b 1"),
       ("INSTALL 9 b 2", "INSTALLED 9 b 2"),
     ])
+  })
+}
+
+test "damage to any byte of any part stops an install" (seed: u64) {
+  with_server(() => {
+    var rng = random.new(seed)
+    count = 1 + rng.below(4)
+    for index in 0..count {
+      expect send("ann", "PUT-PART 9 s {index} v{index}") == "STORED 9 s {index}"
+    }
+
+    file = "data/snapshot-9-73/{rng.below(count)}"
+    var bytes = read_file_bytes(file) else panic("the part has no file")
+    match rng.below(4) {
+      0 => bytes.truncate(rng.below(bytes.size))
+      1 => bytes.grow_by(if rng.below(2) == 0 { 1 } else { 300_000 }, 'x')
+      else => bytes[rng.below(bytes.size)] ^= u8(1 + rng.below(255))
+    }
+
+    write_file(file, bytes)
+    expect_replies([("INSTALL 9 s {count}", "ERROR storage"), ("SNAPSHOT", "NO-SNAPSHOT")])
   })
 }
 

@@ -5,9 +5,9 @@ import ./paxos {
   Ballot, Boundary, Entry, PartIndex, Refusal, Slot, Snapshot, SnapshotId, Value, Vote,
 }
 import ./safety {
-  decides_only, decision_in, installed_count, is_in_conflict, is_open, is_promised, is_safe_change,
-  is_valid, is_wanted, says_unwanted, promises_just, says_stale, says_trimmed, says_undecided,
-  same_decisions, same_promises, same_votes, vote_in, votes_only_in,
+  decides_only, decision_in, installed_count, is_open, is_promised, is_safe_change, is_valid,
+  is_wanted, says_unwanted, promises_just, says_stale, says_trimmed, says_undecided, same_decisions,
+  same_promises, same_votes, vote_in, votes_only_in,
 }
 
 // A change takes memory for each row that it edits, and other writers wait for it. So work on more
@@ -419,31 +419,17 @@ pub fn State.admit_part(self, id: SnapshotId, index: PartIndex) -> Bool fails Re
   true
 }
 
-// Installs the snapshot if `saved`, the indexes of its parts that are on disk, is just what it
-// needs.
-pub fn State.install(edit self, snapshot: Snapshot, saved: Set<PartIndex>) fails Refusal {
-  claim succeeds
-    == (is_wanted(old self, snapshot.id)
-      and not is_in_conflict(old self, snapshot, saved)
-      and safety.has_parts_before(saved, snapshot.count))
-  claim if fails refusal {
-    if not is_wanted(old self, snapshot.id) {
-      says_unwanted(old self, refusal, snapshot.id)
-    } else if is_in_conflict(old self, snapshot, saved) {
-      refusal is :conflict
-    } else {
-      safety.says_missing(refusal, saved)
-    }
-  }
+// Refuses an install unless `saved`, the indexes of the snapshot's parts that are on disk, is just
+// what it needs. Returns true if it's the installed one.
+pub fn State.admit_install(self, snapshot: Snapshot, saved: Set<PartIndex>) -> Bool fails Refusal {
+  claim succeeds == safety.can_install(self, snapshot, saved)
+  claim if fails refusal { safety.says_cannot_install(self, refusal, snapshot, saved) }
+  claim if succeeds { result == (@installed == snapshot) }
 
   // The harm to rule out: a snapshot that lacks a part, or that drops one that was confirmed.
   claim if succeeds {
     every index: PartIndex { saved.has(index) == (index < snapshot.count) }
   }
-
-  claim if succeeds { identical(self, State { ..old self, installed: snapshot }) }
-  claim if fails { identical(self, old self) }
-  claim if is_valid(old self) { is_safe_change(old self, self) }
 
   @check_wanted(snapshot.id)
   if @installed is some(installed) and installed.id == snapshot.id and installed != snapshot {
@@ -455,6 +441,25 @@ pub fn State.install(edit self, snapshot: Snapshot, saved: Set<PartIndex>) fails
     if not saved.has(index) { fail Refusal.missing(index) }
   }
 
+  @installed == snapshot
+}
+
+// This admits it again, since a trim may have come since.
+pub fn State.install(edit self, snapshot: Snapshot, saved: Set<PartIndex>) fails Refusal {
+  claim succeeds == safety.can_install(old self, snapshot, saved)
+  claim if fails refusal {
+    safety.says_cannot_install(old self, refusal, snapshot, saved)
+  }
+
+  claim if succeeds {
+    every index: PartIndex { saved.has(index) == (index < snapshot.count) }
+  }
+
+  claim if succeeds { identical(self, State { ..old self, installed: snapshot }) }
+  claim if fails { identical(self, old self) }
+  claim if is_valid(old self) { is_safe_change(old self, self) }
+
+  _ = @admit_install(snapshot, saved)
   @installed = snapshot
 }
 

@@ -100,3 +100,10 @@ pub fn fits(edit client: listener.Connection, request: Str, reply: Str) -> Bool 
 
   line == reply
 }
+
+pub fn fill_memory_with_votes(value: Str, first: Int) {
+  with_client(client => {
+    var slot = first
+    while fits(edit client, "ACCEPT 5 {slot} {value}", "ACCEPTED 5 {slot}") { slot += 1 }
+  })
+}

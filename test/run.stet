@@ -5,8 +5,8 @@ import net
 import tasks
 import server/listener
 import ./harness {
-  expect_lines, expect_reply, fill_memory, kill_server, launch, max_value_size, port, receive,
-  start_server, stop_server, with_client,
+  expect_lines, expect_reply, fill_memory, fill_memory_with_votes, kill_server, launch,
+  max_value_size, port, receive, start_server, stop_server, with_client,
 }
 
 const client_count = 100
@@ -204,17 +204,6 @@ fn expect_snapshot_folders(folder: Path, count: Int) {
   }
 
   panic("the superseded snapshots weren't discarded")
-}
-
-fn fill_memory_with_votes(value: Str, first: Int) {
-  with_client(
-    client => for slot in first..first + far_slot {
-      client.send("ACCEPT 5 {slot} {value}\n")
-      reply = receive(edit client)
-      if reply == "ERROR full" { break }
-      if reply != "ACCEPTED 5 {slot}" { panic("ACCEPT {slot} got {reply}") }
-    }
-  )
 }
 
 // The member's memory is full of votes behind a hole. One snapshot has the most parts, and the
