@@ -11,13 +11,13 @@ pub const max_value_size = 262_144
 pub fn port() -> net.Port { settings.port("PORT") else panic("PORT isn't set") }
 
 // Starts the server, and doesn't wait until it's ready.
-pub fn launch(folder: Str, limit: Setting = "512M") -> exec.Child {
+pub fn launch(folder: Str, limit: Setting = "512M", log: exec.Stdio = :inherit) -> exec.Child {
   program = Env.get("PROGRAM") else panic("PROGRAM isn't set")
   command = exec.any_program(program, ["--listen", "127.0.0.1:{port()}", "--data", folder])
   memory = exec.EnvVar { name: "STET_MEMORY", value: limit }
   :started(server) = exec.start(command, exec.Start {
     output: :pipe,
-    error: :inherit,
+    error: log,
     settings: [memory],
   }) else panic("the server didn't start")
 
