@@ -1,7 +1,10 @@
 // Checks that the server only starts with a memory limit that it can work in.
 import exec
 import io
-import ./harness { launch, start_server, stop_server }
+import ./harness {
+  expect_reply, fill_memory_with_votes, launch, max_value_size, start_server, stop_server,
+  with_client,
+}
 
 fn check_a_limit_is_refused(limit: Setting) {
   server = launch("refused", limit, log: :pipe)
@@ -12,7 +15,33 @@ fn check_a_limit_is_refused(limit: Setting) {
   if io.exists("refused") { panic("the data folder was made") }
 }
 
+// Wherever the least limit lies, a server that starts has to get out of being full.
+fn check_a_server_that_starts_can_settle_its_oldest_slot(limit: Setting) {
+  server = launch("{limit}", limit)
+  if Exec.stream(server, :output)?.next() is none { return }
+
+  fill_memory_with_votes("v".repeat(4000), first: 1)
+  value = "w".repeat(max_value_size)
+  with_client(client => {
+    expect_reply(edit client, "ACCEPT 6 0 {value}", ["ACCEPTED 6 0"])
+    expect_reply(edit client, "LEARN 0 {value}", ["LEARNED 0"])
+    for ballot in 7..107 {
+      expect_reply(edit client, "PREPARE {ballot} 0", [
+        "VOTE 0 6 {value}",
+        "DECIDED 0 {value}",
+        "PROMISED {ballot} 0",
+      ])
+    }
+
+    expect_reply(edit client, "TRIM 1", ["TRIMMED 1"])
+  })
+
+  stop_server(server)
+}
+
 fn main() {
+  limits: List<Setting> = ["16M", "24M", "32M", "48M", "63M", "64M", "65M", "96M"]
+  for limit in limits { check_a_server_that_starts_can_settle_its_oldest_slot(limit) }
   check_a_limit_is_refused("16M")
   check_a_limit_is_refused("32M")
   check_a_limit_is_refused("63M")
