@@ -67,11 +67,12 @@ fn run_listener(address: net.Address, files: Parts) {
   if not has_listened { tasks.quit(1) }
 }
 
-// The exit code is 2 for a bad option, 3 if the data is in use, 4 if it's damaged, and 1 for any
-// other failure.
+// The exit code is 2 for a bad option or setting, 3 if the data is in use, 4 if it's damaged, and 1
+// for any other failure.
 fn main() {
   system.private_file_modes()  // so that this machine's other users can't read what it saves
   options = cli.read<Options>("acceptor")
+  memory.check_limit()
   folder = options.data.path()
 
   // The folder could be renamed while the store loads, so open it first if it's there.

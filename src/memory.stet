@@ -16,6 +16,15 @@ const room_for_oldest_slot = 8 * paxos.max_value_size
 // Enough for a part to pass through a full server, while a crowd of others wait their turn.
 const room_for_parts = 8 * paxos.max_value_size
 
+// With less, the runtime resets requests before they've used that room.
+const least_limit = 64 << 20
+
+pub fn check_limit() {
+  if runtime.read(:memory_limit) is some(limit) and limit < least_limit {
+    fail config.invalid("STET_MEMORY", "the memory limit has to be at least 64M, or 0 for none")
+  }
+}
+
 fn has_room_for(bytes: Int) -> Bool {
   config.has_memory_for_growth(bytes + room_for_oldest_slot + room_for_parts)
 }
