@@ -1,7 +1,8 @@
 # Notes
 
 ## Open questions
-- **Is it right that the installed snapshot can't be dropped?** The ticket for `DROP` makes no exception for it, but removing its parts would break rules 11 and 12, and they may be all that's left of the trimmed slots. So that `DROP` gets `REFUSED conflict`, and changes nothing. To be rid of the snapshot, install a later one.
+- **Should a full server make a promise that begins after its oldest slot?** The ticket says that earlier promises mustn't stop a later one, even on a full server, and that other answers are unchanged. So a full server makes any promise from its oldest slot, and one from a later slot still gets `ERROR full`, even if it would free earlier promises.
+- **Does it matter that a limit below 16M is refused in other words?** Stet's runtime refuses it before the program begins. The exit code is 2 and no folder is touched, but its message names 16M, and not 64M.
 
 ## What must always hold
 1. A ballot lower than one that was promised for a slot is never accepted there, even after a restart.
@@ -23,7 +24,7 @@
 - When memory is short, a request of over 16 KiB waits its turn. So does a change to one slot that holds more than that, and a `GET-PART` that has a part to send. If the wait is too long, or a line stops arriving partway, it gets `ERROR busy`. A client that then reads none of such a reply for 2 s is disconnected.
 - A trim takes effect all at once, and then frees its slots' memory in steps of 5,000. If it isn't confirmed, it may have left some for the next trim to free.
 - Trims may leave the kept slots scattered in memory. The server checks for that once a sixteenth of the memory limit has been trimmed, or a sixty-fourth if it's still full, and then repacks them by saving each again. That changes no answer, and other requests go on between its steps of 1 MB. The `TRIM` that sets it off waits up to 2 s for it. It pauses while a report is being sent, and needs room on the disk.
-- A `PREPARE-FROM` takes effect all at once too, and then frees the earlier ones that it outdates, in steps of 5,000. If a crash or the disk stops that, a later `PREPARE-FROM` or trim frees the rest.
+- A `PREPARE-FROM` takes effect all at once too, and then frees the earlier ones that it outdates, in steps of 5,000. If a crash or the disk stops that, the next `PREPARE-FROM` that's made frees the rest.
 - A trim of slots that are already trimmed succeeds, and changes no slot.
 - `PUT-PART`, `INSTALL` and `DROP` run one at a time, across all connections. Other requests don't wait for them.
 - The disk space of a discarded snapshot is freed in the background, starting within a second of the install, or of the next start. A `DROP` of a superseded snapshot succeeds, and leaves its space to be freed in that way.
@@ -38,6 +39,11 @@
 The owner has accepted these as known limits:
 - **There's no sign-in.** Anyone who can reach the port can act as a proposer. One wrong `LEARN` or `INSTALL`, or one promise to the highest ballot, can't be undone.
 - **A slow crowd may be reset.** The server keeps slots in about 70% of memory, and past 75% the runtime resets connections whose requests need much. Many clients that are slow to send the largest values, or to read them in reply to `PREPARE` or `GET-PART`, can use up the difference. Nothing confirmed is lost, and they can ask again.
-- **A slow report isn't cut off.** It holds on to the slots as they were, so a trim frees no memory until it ends, and a full server stays full.
+- **A crowd that doesn't wait may be turned away.** On a full server, clients that send large requests without waiting for the replies may get `ERROR busy`.
+- **A slow report holds on to the slots as they were.** So a trim frees no memory until it ends, and a full server stays full.
+- **A very slow reader may be cut off,** since the server only sees its progress in large steps. One that read 1,000 bytes a second was, and one that read 4,000 wasn't.
+- **A full server with a snapshot only fills a later hole after a later snapshot.** It takes changes just for its oldest slot, and can't trim past its snapshot. So install one for the hole's slot, and trim up to there.
+- **The data folder is the server's alone.** It may delete other things that are put there.
+- **A log that was cut short after a crash isn't noticed.** The server starts without the promises that it lost.
 - **The operator minds the disk.** Once that's full, trimming seldom helps, and an operator has to make room.
 - **Any number of slots may wait behind a hole.** With 30 million, `HOLES` held up every other request for 3 s, and filling the hole held up changes for 13 s. A request that computes for 10 s without a pause is reset, which `HOLES` would reach at about 100 million.

@@ -1,4 +1,5 @@
 # Reviews
+The four bugs below are fixed, and so is the install of a damaged snapshot. The owner has accepted the rest as known limits, which NOTES.md lists.
 
 ## 2027-01-07, second review, of commit 50d3c9f
 One new bug, which breaks no promise and loses nothing. The code is the same as in the review below, so its three bugs and four questions are still open.
