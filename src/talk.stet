@@ -111,6 +111,7 @@ fn answer(edit connection: listener.Connection, files: Parts, request: Request) 
     match request {
       :list(_, _) | :holes(_) | :status | :snapshot | :get_part(_, _) =>
         Database.change never called
+      :prepare_from(_, _) => last Database<State>.change<Entries?> returned some(_)
       :trim(_) => last Database<State>.change<Bool> returned true
       :put_part(_, _, _) => snapshots.put_part returned _
       :install(_) => snapshots.install returned _

@@ -73,10 +73,9 @@ pub spec fn confirms(sent: [u8], request: Request) -> Bool {
       (its_ballot, its_slot) == (ballot, slot)
         and sent == slot_lines(slot, entry) + "PROMISED {ballot} {slot}\n"
     }
-    :prepare_from(ballot, first) => any State.prepare_from(_, its_ballot, its_first) returned some(
-      entries
-    ) {
-      (its_ballot, its_first) == (ballot, first)
+    :prepare_from(ballot, first) => any State.prepare_from(_, its_ballot, its_first) returned made {
+      made is some(entries)
+        and (its_ballot, its_first) == (ballot, first)
         and sent == report(entries, first, paxos.max_slot) + "PROMISED-FROM {ballot} {first}\n"
     }
     :accept(ballot, slot, value) =>
