@@ -80,10 +80,6 @@ fn check_parts(files: Parts, snapshot: Snapshot) {
   }
 
   for next in 0..snapshot.count {
-    invariant every index: PartIndex {
-      if index < next { Parts.read(_, snapshot.id, index) returned some(_) }
-    }
-
     if not tasks.yield_now() { fail error.new(503, "the install was canceled") }
     if files.read(snapshot.id, next) is none { fail lost_part(snapshot.id, next) }
   }

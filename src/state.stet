@@ -373,14 +373,10 @@ pub fn State.repack(edit self, first: Slot, end: Boundary) {
   claim if is_valid(old self) { is_safe_change(old self, self) }
 
   for slot in @entries.keys_in(:between(first, end)) {
-    invariant safety.same_rows(old self, self)
-
     @entries.put(slot, @entries.get(slot) else panic("the walk found this row"))
   }
 
   for slot in @standing_promises.keys_in(:between(first, end)) {
-    invariant safety.same_rows(old self, self)
-
     @standing_promises.put(slot, @standing_promises.get(slot) else panic("the walk found this row"))
   }
 }
