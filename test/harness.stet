@@ -7,6 +7,9 @@ import settings
 import server/listener
 
 pub const max_value_size = 262_144
+pub const crowd_size = 28  // nearly as many clients as a limit of 64M lets in
+
+// ## The server
 
 pub fn port() -> net.Port { settings.port("PORT") else panic("PORT isn't set") }
 
@@ -38,6 +41,8 @@ pub fn kill_server(server: exec.Child) {
   if exec.stop(server, :kill, 10s) is not :killed(_) { panic("the server wasn't killed") }
 }
 
+// ## Clients
+
 pub fn with_client<E>(work: fn(edit listener.Connection) fails E) {
   socket = net.connect("127.0.0.1", port())
   var client = listener.wrap_outgoing(socket.id(), 60s)
@@ -46,6 +51,12 @@ pub fn with_client<E>(work: fn(edit listener.Connection) fails E) {
 
 pub fn receive(edit client: listener.Connection) -> Text {
   client.read_line(max_value_size + 128).utf8_lossy()
+}
+
+// Sends a request, and returns the first line of its reply.
+pub fn ask(edit client: listener.Connection, request: Str) -> Text {
+  client.send("{request}\n")
+  receive(edit client)
 }
 
 pub fn expect_lines(edit client: listener.Connection, lines: [Text]) {
@@ -62,23 +73,6 @@ pub fn expect_reply(edit client: listener.Connection, request: Str, lines: [Text
   expect_lines(edit client, lines)
 }
 
-// Decides the slots from `first` on until there's no room, and returns the first that didn't fit.
-pub fn fill_memory(value: Str, first: Int = 1) -> Int {
-  var end = first
-  with_client(
-    client => loop {
-      client.send("LEARN {end} {value}\n")
-      reply = receive(edit client)
-      if reply == "ERROR full" { break }
-      if reply != "LEARNED {end}" { panic("LEARN {end} got {reply}") }
-      end += 1
-    }
-  )
-
-  if end - first < 100 { panic("only {end - first} values fit") }
-  end
-}
-
 // Sends the request for each number in order, a batch at a time, and expects the reply beside it.
 pub fn expect_each(count: Int, exchange: fn(Int) -> (Text, Text)) {
   with_client(
@@ -90,10 +84,11 @@ pub fn expect_each(count: Int, exchange: fn(Int) -> (Text, Text)) {
   )
 }
 
+// ## Filling the memory
+
 // Returns false if there's no room for the request. Otherwise it has to get this reply.
 pub fn fits(edit client: listener.Connection, request: Str, reply: Str) -> Bool {
-  client.send("{request}\n")
-  line = receive(edit client)
+  line = ask(edit client, request)
   if line != reply and line != "ERROR full" {
     panic("expected {reply}, got {line.first_bytes(50)}")
   }
@@ -101,9 +96,30 @@ pub fn fits(edit client: listener.Connection, request: Str, reply: Str) -> Bool 
   line == reply
 }
 
-pub fn fill_memory_with_votes(value: Str, first: Int) {
-  with_client(client => {
-    var slot = first
-    while fits(edit client, "ACCEPT 5 {slot} {value}", "ACCEPTED 5 {slot}") { slot += 1 }
-  })
+// What the slots are filled with. The votes are in ballot 5.
+pub type Filler = votes | decisions
+
+// Gives the value to each slot from `first` on until there's no room, and returns the first slot
+// that didn't fit.
+pub fn fill_memory(filler: Filler, value: Str, first: Int) -> Int {
+  end = add_until_full(filler, value, first)
+  if end - first < 100 { panic("only {end - first} values fit") }
+  end
+}
+
+fn add_until_full(filler: Filler, value: Str, first: Int) -> Int {
+  var slot = first
+  with_client(
+    client => loop {
+      (request, reply) = match filler {
+        :votes => ("ACCEPT 5 {slot} {value}", "ACCEPTED 5 {slot}")
+        :decisions => ("LEARN {slot} {value}", "LEARNED {slot}")
+      }
+
+      if not fits(edit client, request, reply) { break }
+      slot += 1
+    }
+  )
+
+  slot
 }

@@ -1,12 +1,12 @@
 // Checks that a server that's full of small votes installs a snapshot that's larger than its
 // memory, though it has to read every part.
 import ./harness {
-  expect_reply, fill_memory_with_votes, max_value_size, start_server, stop_server, with_client,
+  expect_reply, fill_memory, max_value_size, start_server, stop_server, with_client,
 }
 
 fn main() {
   server = start_server("data", limit: "64M")
-  fill_memory_with_votes("v".repeat(1000), first: 1)
+  _ = fill_memory(:votes, "v".repeat(1000), first: 1)
   value = "x".repeat(max_value_size)
   with_client(client => {
     for index in 0..800 {

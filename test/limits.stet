@@ -2,8 +2,7 @@
 import exec
 import io
 import ./harness {
-  expect_reply, fill_memory_with_votes, launch, max_value_size, start_server, stop_server,
-  with_client,
+  expect_reply, fill_memory, launch, max_value_size, start_server, stop_server, with_client,
 }
 
 fn check_a_limit_is_refused(limit: Setting) {
@@ -20,7 +19,7 @@ fn check_a_server_that_starts_can_settle_its_oldest_slot(limit: Setting) {
   server = launch("{limit}", limit)
   if Exec.stream(server, :output)?.next() is none { return }
 
-  fill_memory_with_votes("v".repeat(4000), first: 1)
+  _ = fill_memory(:votes, "v".repeat(4000), first: 1)
   value = "w".repeat(max_value_size)
   with_client(client => {
     expect_reply(edit client, "ACCEPT 6 0 {value}", ["ACCEPTED 6 0"])

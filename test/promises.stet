@@ -1,18 +1,18 @@
 // Checks that a promise is made, however many earlier ones it takes the place of.
 import tasks
 import ./harness {
-  expect_each, expect_lines, expect_reply, fill_memory, kill_server, max_value_size, receive,
-  start_server, stop_server, with_client,
+  ask, crowd_size, expect_each, expect_lines, expect_reply, fill_memory, kill_server,
+  max_value_size, start_server, stop_server, with_client,
 }
 
 fn check_a_full_server_makes_a_promise() {
   killed = start_server("data", limit: "64M")
   expect_each(60_000, slot => ("PREPARE-FROM 5 {slot}", "PROMISED-FROM 5 {slot}"))
   value = "x".repeat(max_value_size)
-  end = fill_memory(value)
+  end = fill_memory(:decisions, value, first: 1)
   report = List.filled_by(end - 1, i => "DECIDED {i + 1} {value}")
   with_client(client => expect_reply(edit client, "PREPARE-FROM 7 1", ["ERROR full"]))
-  _ = tasks.map_index(28, _ => with_client(client => {
+  _ = tasks.map_index(crowd_size, _ => with_client(client => {
     expect_reply(edit client, "PREPARE-FROM 6 0", report + ["PROMISED-FROM 6 0"])
   }))
 
@@ -35,11 +35,7 @@ fn check_a_promise_follows_one_that_is_taking_steps() {
   with_client(first => with_client(second => {
     first.send("PREPARE-FROM 6 0\n")
     first.flush()
-    loop {
-      second.send("PREPARE 0 0\n")
-      if receive(edit second) == "REFUSED stale 6" { break }
-    }
-
+    while ask(edit second, "PREPARE 0 0") != "REFUSED stale 6" {}
     expect_reply(edit second, "PREPARE-FROM 7 29000", ["PROMISED-FROM 7 29000"])
     expect_lines(edit first, ["PROMISED-FROM 6 0"])
   }))

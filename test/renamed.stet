@@ -2,13 +2,7 @@
 // the server ran.
 import io
 import tasks
-import server/listener
-import ./harness { expect_reply, kill_server, receive, start_server, stop_server, with_client }
-
-fn ask(edit client: listener.Connection, request: Str) -> Text {
-  client.send("{request}\n")
-  receive(edit client)
-}
+import ./harness { ask, expect_reply, kill_server, receive, start_server, stop_server, with_client }
 
 fn check_snapshots_hold_in_a_renamed_folder() {
   killed = start_server("d", limit: "64M")

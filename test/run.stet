@@ -5,12 +5,11 @@ import net
 import tasks
 import server/listener
 import ./harness {
-  expect_lines, expect_reply, fill_memory, fill_memory_with_votes, kill_server, launch,
-  max_value_size, port, receive, start_server, stop_server, with_client,
+  crowd_size, expect_lines, expect_reply, fill_memory, kill_server, launch, max_value_size, port,
+  receive, start_server, stop_server, with_client,
 }
 
 const client_count = 100
-const crowd_size = 28       // nearly as many as a limit of 64M lets in
 const far_slot = 1_000_000  // beyond those that it takes to fill the memory
 
 // The memory is full, slot 3 is decided, and `far_slot` has a vote for red in ballot 5.
@@ -57,7 +56,7 @@ fn check_a_full_server_can_make_room() {
   with_client(client => expect_reply(edit client, "ACCEPT 5 {far_slot} red", [
     "ACCEPTED 5 {far_slot}",
   ]))
-  end = fill_memory(value)
+  end = fill_memory(:decisions, value, first: 1)
   with_client(client => check_refusals_come_before_full(edit client))
   check_a_crowd_is_answered_when_full()
 
@@ -121,7 +120,7 @@ fn check_a_full_server_lists_every_hole() {
   stop_server(roomy)
 
   server = start_server("holes", limit: "64M")
-  tail = fill_memory("x".repeat(max_value_size), first: end)
+  tail = fill_memory(:decisions, "x".repeat(max_value_size), first: end)
   with_client(client => {
     expect_reply(edit client, "HOLES 0", List.filled_by(end / 2, i => "HOLE {2 * i} {2 * i}"))
     expect_lines(edit client, ["UNDECIDED-FROM {tail}"])
@@ -155,7 +154,7 @@ fn check_a_full_server_answers_a_crowd_of_any_kind() {
     }
   )
 
-  end = fill_memory(value, first: 20)
+  end = fill_memory(:decisions, value, first: 20)
   rest = List.filled_by(end - 20, i => "DECIDED {20 + i} {value}")
   expect_crowd_gets("READ 0 19", report + ["END"], pause: 500ms)
   expect_crowd_gets("PREPARE-FROM 5 0", report + rest + ["PROMISED-FROM 5 0"], pause: 500ms)
@@ -211,7 +210,7 @@ fn expect_snapshot_folders(folder: Path, count: Int) {
 fn check_a_full_member_rejoins() {
   server = start_server("rejoin", limit: "64M")
   value = "x".repeat(max_value_size)
-  fill_memory_with_votes(value, first: 1)
+  _ = fill_memory(:votes, value, first: 1)
 
   pass_snapshot("{far_slot} many", count: 4096, size: 4000, clients: crowd_size)
   pass_snapshot("{far_slot + 1} crowd", count: 280, size: max_value_size, clients: crowd_size)
@@ -250,7 +249,7 @@ fn check_a_full_server_drops_snapshots() {
     with_client(client => expect_reply(edit client, request, ["ERROR syntax"]))
   }
 
-  fill_memory_with_votes("x".repeat(max_value_size), first: 2_000_000_000_000_002)
+  _ = fill_memory(:votes, "x".repeat(max_value_size), first: 2_000_000_000_000_002)
   id = "4000000000000000 oops"
   others = count_part_files("rejoin")
   for (count, size) in [(200, max_value_size), (4096, 1)] {
