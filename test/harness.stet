@@ -4,6 +4,7 @@
 import exec
 import net
 import settings
+import tasks
 import server/listener
 
 pub const max_value_size = 262_144
@@ -105,6 +106,19 @@ pub fn fill_memory(filler: Filler, value: Str, first: Int) -> Int {
   end = add_until_full(filler, value, first)
   if end - first < 100 { panic("only {end - first} values fit") }
   end
+}
+
+// The store's own buffers count toward a full memory, and it frees them soon after it goes quiet.
+// So a server that was just filled may have room a moment later. This uses that room up too, with
+// the largest values, and returns the first slot that didn't fit.
+pub fn keep_memory_full(filler: Filler, first: Int) -> Int {
+  var end = first
+  loop {
+    _ = tasks.sleep(2s)
+    next = add_until_full(filler, "x".repeat(max_value_size), end)
+    if next == end { return end }
+    end = next
+  }
 }
 
 fn add_until_full(filler: Filler, value: Str, first: Int) -> Int {

@@ -1,15 +1,15 @@
 // Checks that a promise is made, however many earlier ones it takes the place of.
 import tasks
 import ./harness {
-  ask, crowd_size, expect_each, expect_lines, expect_reply, fill_memory, kill_server,
-  max_value_size, start_server, stop_server, with_client,
+  ask, crowd_size, expect_each, expect_lines, expect_reply, fill_memory, keep_memory_full,
+  kill_server, max_value_size, start_server, stop_server, with_client,
 }
 
 fn check_a_full_server_makes_a_promise() {
   killed = start_server("data", limit: "64M")
   expect_each(60_000, slot => ("PREPARE-FROM 5 {slot}", "PROMISED-FROM 5 {slot}"))
   value = "x".repeat(max_value_size)
-  end = fill_memory(:decisions, value, first: 1)
+  end = keep_memory_full(:decisions, first: fill_memory(:decisions, value, first: 1))
   report = List.filled_by(end - 1, i => "DECIDED {i + 1} {value}")
   with_client(client => expect_reply(edit client, "PREPARE-FROM 7 1", ["ERROR full"]))
   _ = tasks.map_index(crowd_size, _ => with_client(client => {

@@ -5,8 +5,8 @@ import net
 import tasks
 import server/listener
 import ./harness {
-  crowd_size, expect_lines, expect_reply, fill_memory, kill_server, launch, max_value_size, port,
-  receive, start_server, stop_server, with_client,
+  crowd_size, expect_lines, expect_reply, fill_memory, keep_memory_full, kill_server, launch,
+  max_value_size, port, receive, start_server, stop_server, with_client,
 }
 
 const client_count = 100
@@ -56,7 +56,7 @@ fn check_a_full_server_can_make_room() {
   with_client(client => expect_reply(edit client, "ACCEPT 5 {far_slot} red", [
     "ACCEPTED 5 {far_slot}",
   ]))
-  end = fill_memory(:decisions, value, first: 1)
+  end = keep_memory_full(:decisions, first: fill_memory(:decisions, value, first: 1))
   with_client(client => check_refusals_come_before_full(edit client))
   check_a_crowd_is_answered_when_full()
 
@@ -210,7 +210,7 @@ fn expect_snapshot_folders(folder: Path, count: Int) {
 fn check_a_full_member_rejoins() {
   server = start_server("rejoin", limit: "64M")
   value = "x".repeat(max_value_size)
-  _ = fill_memory(:votes, value, first: 1)
+  _ = keep_memory_full(:votes, first: fill_memory(:votes, value, first: 1))
 
   pass_snapshot("{far_slot} many", count: 4096, size: 4000, clients: crowd_size)
   pass_snapshot("{far_slot + 1} crowd", count: 280, size: max_value_size, clients: crowd_size)
