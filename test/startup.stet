@@ -1,4 +1,4 @@
-// Checks that the server only starts with a memory limit that it can work in.
+// Checks that the server only starts where it can work, and how it exits if it can't.
 import exec
 import io
 import ./harness {
@@ -38,6 +38,12 @@ fn check_a_server_that_starts_can_settle_its_oldest_slot(limit: Setting) {
   stop_server(server)
 }
 
+fn check_two_servers_cannot_share_a_folder() {
+  server = start_server("shared")
+  if Exec.wait(launch("shared")) is not :exited(3) { panic("the second server didn't exit with 3") }
+  stop_server(server)
+}
+
 fn main() {
   limits: List<Setting> = ["16M", "24M", "32M", "48M", "63M", "64M", "65M", "96M"]
   for limit in limits { check_a_server_that_starts_can_settle_its_oldest_slot(limit) }
@@ -46,4 +52,5 @@ fn main() {
   check_a_limit_is_refused("63M")
   stop_server(start_server("least", limit: "64M"))
   stop_server(start_server("unlimited", limit: "0"))
+  check_two_servers_cannot_share_a_folder()
 }
