@@ -1,30 +1,21 @@
-// These tests run the real main on a simulated network, disk and clock.
+// Tests the requests about slots, the connections that carry them, and the whole server against
+// its model.
 import concurrency_check
 import random
 import tasks
 import server/scenarios {
-  checkpoint, close, power_loss, send_sigterm, set_disk_fault, start, wait, write_bytes,
+  checkpoint, close, send_sigterm, set_disk_fault, start, wait, write_bytes,
 }
 import ./model { Model, Step }
+import ./scene { flags, restart_after_power_loss, send, with_server }
 
 with scenarios
-
-const flags: [Str] = ["--listen", "127.0.0.1:8090", "--data", "data"]
-
-pub fn with_server(scenario: fn()) { scenarios.run(main, settings: flags, scenario) }
-
-// Sends a request on the named connection, which stays open. Returns the reply, which is empty if
-// there wasn't one.
-pub fn send(connection: Str, request: Str) -> Text {
-  write_bytes(connection, "{request}\n", 10s).bytes().utf8_lossy().trim_end()
-}
 
 test "a promise shuts out lower ballots in its own slot, even after a power failure" {
   with_server(() => {
     expect send("ann", "PREPARE 5 0") == "PROMISED 5 0"
 
-    power_loss()
-    start([])
+    restart_after_power_loss()
     expect send("bo", "PREPARE 4 0") == "REFUSED stale 5"
     expect send("bo", "PREPARE 4 1") == "PROMISED 4 1"
     expect send("bo", "PREPARE 5 0") == "PROMISED 5 0"
@@ -58,8 +49,7 @@ test "a standing promise covers every later slot, and reports their votes" {
 
     expect send("bo", "PREPARE-FROM 5 3") == "VOTE 3 1 v3\nVOTE 900 1 v900\nPROMISED-FROM 5 3"
 
-    power_loss()
-    start([])
+    restart_after_power_loss()
     for slot in [3, 4, 900, 999_999_999_999_999_999] {
       expect send("cy", "ACCEPT 4 {slot} late") == "REFUSED stale 5"
       expect send("cy", "PREPARE 4 {slot}") == "REFUSED stale 5"
@@ -146,8 +136,7 @@ test "every request about a trimmed slot is told so, even after a power failure"
     expect send("ann", "TRIM 2") == "TRIMMED 2"
     expect send("ann", "TRIM 1") == "TRIMMED 1"
 
-    power_loss()
-    start([])
+    restart_after_power_loss()
     for request in [
       "PREPARE 9 1", "PREPARE-FROM 9 1", "ACCEPT 9 1 x", "LEARN 1 x", "READ 1 5", "HOLES 1",
     ] {
@@ -325,8 +314,7 @@ test "whatever fails, a confirmed vote and a confirmed promise are kept" {
   with_server(() => {
     (vote, promise) = simulate(() => (send("ann", "ACCEPT 1 0 red"), send("bo", "PREPARE 5 1")))
 
-    power_loss()
-    start([])
+    restart_after_power_loss()
     report = send("cy", "PREPARE 2 0")
     expect report == "VOTE 0 1 red\nPROMISED 2 0"
       or (report == "PROMISED 2 0" and vote != "ACCEPTED 1 0")
@@ -341,8 +329,7 @@ test "whatever fails, a confirmed standing promise is kept, and so is the one be
     expect send("ann", "PREPARE-FROM 3 8") == "PROMISED-FROM 3 8"
     promise = simulate(() => send("bo", "PREPARE-FROM 5 1"))
 
-    power_loss()
-    start([])
+    restart_after_power_loss()
     late = send("cy", "ACCEPT 2 9 blue")
     expect late == "REFUSED stale 5"
       or (late == "REFUSED stale 3" and promise != "PROMISED-FROM 5 1")
@@ -354,8 +341,7 @@ test "whatever fails during a trim, the slot isn't empty and the standing promis
     expect send("ann", "PREPARE-FROM 5 0") == "PROMISED-FROM 5 0"
     (learn, trim) = simulate(() => (send("ann", "LEARN 0 x"), send("bo", "TRIM 1")))
 
-    power_loss()
-    start([])
+    restart_after_power_loss()
     match send("cy", "READ 0 0") {
       "REFUSED trimmed 1" => {}
       "DECIDED 0 x\nEND" => expect trim != "TRIMMED 1"
@@ -457,8 +443,7 @@ test "the server agrees with a plain model, with a power failure after each run"
         expect send("client-{number}", step.line()) == plain.reply(step)
       }
 
-      power_loss()
-      start([])
+      restart_after_power_loss()
     }
   })
 }

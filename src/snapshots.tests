@@ -1,26 +1,30 @@
-// These tests run the real main on a simulated network, disk and clock.
+// Tests the requests about snapshots, on the whole server.
+import codec
 import random
 import tasks
 import server/scenarios {
-  becomes_true, close, count_files_containing, kill, power_loss, read_file, read_file_bytes,
-  remove_file, set_disk_fault, start, wait, write_bytes, write_file,
+  becomes_true, count_files_containing, read_file, read_file_bytes, remove_file, set_disk_fault,
+  wait, write_bytes, write_file,
 }
-import ./main { send, with_server }
+import ./paxos
+import ./scene {
+  expect_replies, restart_after_kill, restart_after_power_loss, send, send_after, with_server,
+}
 
 with scenarios
 
-// Sends each request in turn, on a new connection, and expects the reply that's beside it.
-fn expect_replies(exchanges: [(Str, Str)]) {
-  for (request, reply) in exchanges { expect send("member", request) == reply }
-  close("member")
+const far_slot = 1_000_000_000_000_000
+
+// Where the server keeps a part, for the tests that damage one. The snapshot's name is in hex.
+fn part_file(slot: Int, name: Str, index: Int) -> Text {
+  "data/snapshot-{slot}-{codec.hex(name)}/{index}"
 }
 
 test "a part may be repeated but not changed, even after a power failure" {
   with_server(() => {
     expect send("ann", "PUT-PART 9 s 1 red") == "STORED 9 s 1"
 
-    power_loss()
-    start([])
+    restart_after_power_loss()
     expect_replies([
       ("PUT-PART 9 s 1 blue", "REFUSED conflict"),
       ("PUT-PART 9 s 1 red", "STORED 9 s 1"),
@@ -84,8 +88,7 @@ test "whatever fails, a part that's confirmed when it's sent again is kept" {
     _ = simulate(() => send("ann", "PUT-PART 9 s 0 red"))
     expect send("bo", "PUT-PART 9 s 0 red") == "STORED 9 s 0"
 
-    power_loss()
-    start([])
+    restart_after_power_loss()
     expect send("cy", "PUT-PART 9 s 0 blue") == "REFUSED conflict"
   })
 }
@@ -107,8 +110,7 @@ test "an install needs just the parts that were saved, and is told the lowest th
     expect send("ann", "INSTALL 9 s 12") == "REFUSED missing 11"
     expect send("ann", "INSTALL 9 s 11") == "INSTALLED 9 s 11"
 
-    power_loss()
-    start([])
+    restart_after_power_loss()
     expect send("bo", "SNAPSHOT") == "SNAPSHOT 9 s 11"
   })
 }
@@ -128,11 +130,6 @@ test "when a further part races an install, one of them is refused" {
     expect replies == ("INSTALLED 9 s 1", "REFUSED conflict")
       or replies == ("REFUSED conflict", "STORED 9 s 1")
   })
-}
-
-fn send_after(pause: Duration, connection: Str, request: Str) -> Text {
-  wait(pause)
-  send(connection, request)
 }
 
 test "an install isn't confirmed or shown while it's on its way to the disk" {
@@ -174,9 +171,9 @@ test "an installed part that's damaged or lost is neither sent nor replaced" {
       ("INSTALL 9 s 2", "INSTALLED 9 s 2"),
     ])
 
-    file = "data/snapshot-9-73/0"
+    file = part_file(9, "s", 0)
     saved = read_file(file) else panic("the part has no file")
-    other = read_file("data/snapshot-9-73/1") else panic("the part has no file")
+    other = read_file(part_file(9, "s", 1)) else panic("the part has no file")
     match each("flipped", "cut", "empty", "swapped", "lost") {
       "flipped" => write_file(file, saved.replace("red", "rod"))
       "cut" => write_file(file, saved.trim_suffix("d"))
@@ -206,7 +203,7 @@ test "a damaged snapshot doesn't replace a good one, and can be dropped and sent
       ("PUT-PART 9 b 1 z", "STORED 9 b 1"),
     ])
 
-    file = "data/snapshot-9-62/1"
+    file = part_file(9, "b", 1)
     saved = read_file(file) else panic("the part has no file")
     write_file(file, each("", saved.replace("z", "y")))
     expect_replies([
@@ -235,7 +232,7 @@ test "damage to any byte of any part stops an install" (seed: u64) {
       expect send("ann", "PUT-PART 9 s {index} v{index}") == "STORED 9 s {index}"
     }
 
-    file = "data/snapshot-9-73/{rng.below(count)}"
+    file = part_file(9, "s", rng.below(count))
     var bytes = read_file_bytes(file) else panic("the part has no file")
     match rng.below(4) {
       0 => bytes.truncate(rng.below(bytes.size))
@@ -258,8 +255,7 @@ test "whatever fails as a snapshot arrives, the old one or the new is installed,
       replies
     })
 
-    power_loss()
-    start([])
+    restart_after_power_loss()
     if send("cy", "SNAPSHOT") == "SNAPSHOT 5 a 1" {
       expect install != "INSTALLED 9 b 2"
       expect send("cy", "GET-PART 5 a 0") == "PART 5 a 0 old"
@@ -298,8 +294,7 @@ test "a member that fell behind takes a snapshot, trims and rejoins" {
     ])
 
     // One of them is finished after a kill.
-    kill()
-    start([])
+    restart_after_kill()
     expect_replies([
       ("PUT-PART 100 s1 0 AA", "STORED 100 s1 0"),
       ("INSTALL 100 s1 1", "REFUSED conflict"),
@@ -334,18 +329,17 @@ test "a member that fell behind takes a snapshot, trims and rejoins" {
 
     // A snapshot far ahead replaces it.
     expect_replies([
-      ("PUT-PART 1000000000000000 s4 0 ZZ", "STORED 1000000000000000 s4 0"),
-      ("INSTALL 1000000000000000 s4 1", "INSTALLED 1000000000000000 s4 1"),
+      ("PUT-PART {far_slot} s4 0 ZZ", "STORED {far_slot} s4 0"),
+      ("INSTALL {far_slot} s4 1", "INSTALLED {far_slot} s4 1"),
       ("GET-PART 100 s1 0", "REFUSED unknown"),
-      ("TRIM 1000000000000000", "TRIMMED 1000000000000000"),
+      ("TRIM {far_slot}", "TRIMMED {far_slot}"),
     ])
 
-    kill()
-    start([])
+    restart_after_kill()
     expect_replies([
-      ("STATUS", "STATUS 1000000000000000 1000000000000000"),
-      ("SNAPSHOT", "SNAPSHOT 1000000000000000 s4 1"),
-      ("ACCEPT 4 1000000000000000 x", "REFUSED stale 5"),
+      ("STATUS", "STATUS {far_slot} {far_slot}"),
+      ("SNAPSHOT", "SNAPSHOT {far_slot} s4 1"),
+      ("ACCEPT 4 {far_slot} x", "REFUSED stale 5"),
     ])
   })
 }
@@ -418,54 +412,55 @@ test "an install that can't be saved discards nothing, and a refusal comes befor
 }
 
 test "a sender drops a snapshot that it sent by mistake, and sends it again" {
+  kept = 2 * far_slot        // the installed snapshot's slot, and the first that's kept
+  mistaken = 3 * far_slot    // the slot of the snapshot that's dropped
+  lookalike = 10 * mistaken  // another's slot, which begins with the same digits
   with_server(() => {
     expect_replies([
       ("PREPARE-FROM 5 0", "PROMISED-FROM 5 0"),
       ("PUT-PART 100 s2 0 XX", "STORED 100 s2 0"),
-      ("PUT-PART 2000000000000000 big 0 x", "STORED 2000000000000000 big 0"),
-      ("INSTALL 2000000000000000 big 1", "INSTALLED 2000000000000000 big 1"),
-      ("TRIM 2000000000000000", "TRIMMED 2000000000000000"),
-      ("ACCEPT 5 2000000000000001 y", "ACCEPTED 5 2000000000000001"),
+      ("PUT-PART {kept} big 0 x", "STORED {kept} big 0"),
+      ("INSTALL {kept} big 1", "INSTALLED {kept} big 1"),
+      ("TRIM {kept}", "TRIMMED {kept}"),
+      ("ACCEPT 5 {kept + 1} y", "ACCEPTED 5 {kept + 1}"),
     ])
 
     // A drop removes just its own parts.
     expect_replies([
-      ("PUT-PART 3000000000000000 a 0 BAD", "STORED 3000000000000000 a 0"),
-      ("PUT-PART 3000000000000000 a 2 CC", "STORED 3000000000000000 a 2"),
-      ("PUT-PART 3000000000000000 ab 0 XX", "STORED 3000000000000000 ab 0"),
-      ("PUT-PART 30000000000000000 a 0 YY", "STORED 30000000000000000 a 0"),
-      ("PUT-PART 3000000000000000 a 0 AA", "REFUSED conflict"),
-      ("DROP 3000000000000000 a", "DROPPED 3000000000000000 a"),
-      ("INSTALL 3000000000000000 a 1", "REFUSED missing 0"),
-      ("PUT-PART 3000000000000000 ab 0 ZZ", "REFUSED conflict"),
-      ("PUT-PART 30000000000000000 a 0 ZZ", "REFUSED conflict"),
+      ("PUT-PART {mistaken} a 0 BAD", "STORED {mistaken} a 0"),
+      ("PUT-PART {mistaken} a 2 CC", "STORED {mistaken} a 2"),
+      ("PUT-PART {mistaken} ab 0 XX", "STORED {mistaken} ab 0"),
+      ("PUT-PART {lookalike} a 0 YY", "STORED {lookalike} a 0"),
+      ("PUT-PART {mistaken} a 0 AA", "REFUSED conflict"),
+      ("DROP {mistaken} a", "DROPPED {mistaken} a"),
+      ("INSTALL {mistaken} a 1", "REFUSED missing 0"),
+      ("PUT-PART {mistaken} ab 0 ZZ", "REFUSED conflict"),
+      ("PUT-PART {lookalike} a 0 ZZ", "REFUSED conflict"),
     ])
 
     // There's nothing to drop.
     expect_replies([
-      ("DROP 3000000000000000 a", "DROPPED 3000000000000000 a"),
-      ("DROP 999999999999999999 never", "DROPPED 999999999999999999 never"),
+      ("DROP {mistaken} a", "DROPPED {mistaken} a"),
+      ("DROP {paxos.max_slot} never", "DROPPED {paxos.max_slot} never"),
       ("DROP 100 s2", "DROPPED 100 s2"),
     ])
 
     // A drop outlasts a kill, and so do the votes and promises.
-    expect_replies([("DROP 30000000000000000 a", "DROPPED 30000000000000000 a")])
-    kill()
-    start([])
+    expect_replies([("DROP {lookalike} a", "DROPPED {lookalike} a")])
+    restart_after_kill()
     expect_replies([
-      ("INSTALL 30000000000000000 a 1", "REFUSED missing 0"),
-      ("READ 2000000000000000 2000000000000001", "VOTE 2000000000000001 5 y\nEND"),
-      ("ACCEPT 4 3000000000000000 x", "REFUSED stale 5"),
+      ("INSTALL {lookalike} a 1", "REFUSED missing 0"),
+      ("READ {kept} {kept + 1}", "VOTE {kept + 1} 5 y\nEND"),
+      ("ACCEPT 4 {mistaken} x", "REFUSED stale 5"),
     ])
 
     // A dropped slot and name are used again.
-    expect_replies([("PUT-PART 3000000000000000 a 0 AA", "STORED 3000000000000000 a 0")])
-    kill()
-    start([])
+    expect_replies([("PUT-PART {mistaken} a 0 AA", "STORED {mistaken} a 0")])
+    restart_after_kill()
     expect_replies([
-      ("INSTALL 3000000000000000 a 1", "INSTALLED 3000000000000000 a 1"),
-      ("GET-PART 3000000000000000 a 0", "PART 3000000000000000 a 0 AA"),
-      ("STATUS", "STATUS 2000000000000000 2000000000000000"),
+      ("INSTALL {mistaken} a 1", "INSTALLED {mistaken} a 1"),
+      ("GET-PART {mistaken} a 0", "PART {mistaken} a 0 AA"),
+      ("STATUS", "STATUS {kept} {kept}"),
     ])
   })
 }
@@ -499,7 +494,7 @@ test "a snapshot that's trimmed or superseded can be dropped, and its disk space
 test "a damaged part can be dropped and sent again" {
   with_server(() => {
     expect send("ann", "PUT-PART 9 s 0 red") == "STORED 9 s 0"
-    write_file("data/snapshot-9-73/0", "damaged")
+    write_file(part_file(9, "s", 0), "damaged")
     expect_replies([
       ("PUT-PART 9 s 0 red", "ERROR storage"),
       ("DROP 9 s", "DROPPED 9 s"),
@@ -542,8 +537,7 @@ test "whatever fails, a drop removes all of its parts and frees their space, or 
     expect send("ann", "PUT-PART 9 t 0 other") == "STORED 9 t 0"
     reply = simulate(() => send("ann", "DROP 9 s"))
 
-    power_loss()
-    start([])
+    restart_after_power_loss()
     wait(1s)
     left = (send("bo", "INSTALL 9 s 4"), count_files_containing("wrong"))
     expect left == ("REFUSED missing 0", 0)
@@ -562,8 +556,7 @@ test "whatever fails, a drop that's confirmed when it's sent again is kept, and 
     expect count_files_containing("wrong") == 0
     if is_reused { expect send("bo", "PUT-PART 9 s 0 right") == "STORED 9 s 0" }
 
-    power_loss()
-    start([])
+    restart_after_power_loss()
     wait(2s)
     expect send("cy", "INSTALL 9 s 1")
       == if is_reused { "INSTALLED 9 s 1" } else { "REFUSED missing 0" }
@@ -595,8 +588,7 @@ test "whatever fails in an install, a drop that follows it leaves no snapshot wi
     expect send("ann", "PUT-PART 9 s 0 x") == "STORED 9 s 0"
     (install, drop) = simulate(() => (send("ann", "INSTALL 9 s 1"), send("bo", "DROP 9 s")))
 
-    if each(false, true) { kill() } else { power_loss() }
-    start([])
+    if each(false, true) { restart_after_kill() } else { restart_after_power_loss() }
     match send("cy", "GET-PART 9 s 0") {
       "PART 9 s 0 x" => expect drop != "DROPPED 9 s"
       reply => expect reply == "REFUSED unknown" and install != "INSTALLED 9 s 1"
@@ -611,8 +603,7 @@ test "whatever fails in an install, a confirmed drop of its rival is kept" {
     expect_replies([("PUT-PART 9 s 0 x", "STORED 9 s 0"), ("PUT-PART 9 t 0 y", "STORED 9 t 0")])
     (_, drop) = simulate(() => (send("ann", "INSTALL 9 s 1"), send("bo", "DROP 9 t")))
 
-    power_loss()
-    start([])
+    restart_after_power_loss()
     reply = send("cy", "INSTALL 9 t 1")
     expect reply is "REFUSED superseded 9" | "REFUSED missing 0"
       or (reply == "INSTALLED 9 t 1" and drop != "DROPPED 9 t")

@@ -1,5 +1,6 @@
-// What the acceptor is for: rival proposers run Paxos against three of them, over a network that
-// loses, repeats and reorders requests, and no slot may get two values.
+// Rival proposers run Paxos by calling three States directly, and no slot may get two values. Their
+// requests are lost, repeated and reordered. With no server or disk, this can try many more orders
+// than agreement_over_network.tests.
 import random
 import ./paxos { Ballot, Entry, Slot, Value, Vote }
 import ./state { State }
