@@ -352,6 +352,13 @@ test "whatever fails during a trim, the slot isn't empty and the standing promis
   })
 }
 
+test "a line may end in CR LF, and a number may have leading zeros" {
+  with_server(() => {
+    expect write_bytes("ann", "ACCEPT 007 01 x\r\n", 1s).bytes() == "ACCEPTED 7 1\n"
+    expect write_bytes("ann", "READ 0 01\r\n", 1s).bytes() == "VOTE 1 7 x\nEND\n"
+  })
+}
+
 test "a line that isn't a request closes the connection, and the lines after it aren't run" {
   with_server(() => {
     reply = write_bytes("stranger", "HELLO\nPREPARE 9 0\n", 1s)

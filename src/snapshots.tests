@@ -344,6 +344,25 @@ test "a member that fell behind takes a snapshot, trims and rejoins" {
   })
 }
 
+test "the log can be trimmed up to its very last slot, which can then be decided" {
+  last = 999_999_999_999_999_999
+  with_server(() => {
+    expect_replies([
+      ("PUT-PART {last} s 0 x", "STORED {last} s 0"),
+      ("INSTALL {last} s 1", "INSTALLED {last} s 1"),
+      ("TRIM {last}", "TRIMMED {last}"),
+      ("LEARN {last} z", "LEARNED {last}"),
+    ])
+
+    restart_after_kill()
+    expect_replies([
+      ("STATUS", "STATUS {last} {last + 1}"),
+      ("HOLES {last}", "UNDECIDED-FROM {last + 1}"),
+      ("PREPARE-FROM 1 {last}", "DECIDED {last} z\nPROMISED-FROM 1 {last}"),
+    ])
+  })
+}
+
 test "when a trim races an install for an earlier slot, one of them is refused" {
   with_server(() => {
     expect_replies([("LEARN 0 x", "LEARNED 0"), ("PUT-PART 0 s 0 x", "STORED 0 s 0")])

@@ -1,6 +1,6 @@
 // Checks how the server treats real sockets.
 import net
-import ./harness { port, start_server, stop_server }
+import ./harness { expect_reply, port, start_server, stop_server, with_client }
 
 fn check_a_client_that_does_not_fit_is_told_so() {
   server = start_server("busy", limit: "64M")
@@ -20,4 +20,20 @@ fn check_a_client_that_does_not_fit_is_told_so() {
   stop_server(server)
 }
 
-fn main() { check_a_client_that_does_not_fit_is_told_so() }
+fn check_a_client_that_stops_sending_is_answered_for_its_whole_lines() {
+  server = start_server("half-closed")
+  socket = net.connect("127.0.0.1", port())
+  socket.add("ACCEPT 1 0 a\nREAD 0 9\nACCEPT 1 1 b".bytes)
+  Net.shutdown(socket)
+  var replies = ""
+  while socket.next() is some(bytes) { replies.add(bytes.utf8_lossy()) }
+  if replies != "ACCEPTED 1 0\nVOTE 0 1 a\nEND\n" { panic("the client got {replies}") }
+
+  with_client(client => expect_reply(edit client, "READ 1 1", ["END"]))
+  stop_server(server)
+}
+
+fn main() {
+  check_a_client_that_does_not_fit_is_told_so()
+  check_a_client_that_stops_sending_is_answered_for_its_whole_lines()
+}

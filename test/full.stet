@@ -71,6 +71,27 @@ fn check_a_full_server_can_make_room() {
   stop_server(server)
 }
 
+// Slot 1 is a hole, and it can't become the oldest slot while the snapshot is for slot 0.
+fn check_a_later_snapshot_lets_a_full_server_fill_a_later_hole() {
+  server = start_server("later-hole", limit: "64M")
+  with_client(client => {
+    expect_reply(edit client, "PUT-PART 0 s 0 x", ["STORED 0 s 0"])
+    expect_reply(edit client, "INSTALL 0 s 1", ["INSTALLED 0 s 1"])
+    expect_reply(edit client, "LEARN 0 a", ["LEARNED 0"])
+    _ = keep_memory_full(:votes, first: fill_memory(:votes, "v".repeat(1000), first: 2))
+
+    expect_reply(edit client, "LEARN 1 b", ["ERROR full"])
+    expect_reply(edit client, "TRIM 1", ["REFUSED uncovered 0"])
+    expect_reply(edit client, "PUT-PART 1 t 0 x", ["STORED 1 t 0"])
+    expect_reply(edit client, "INSTALL 1 t 1", ["INSTALLED 1 t 1"])
+    expect_reply(edit client, "TRIM 1", ["TRIMMED 1"])
+    expect_reply(edit client, "LEARN 1 b", ["LEARNED 1"])
+    expect_reply(edit client, "STATUS", ["STATUS 1 2"])
+  })
+
+  stop_server(server)
+}
+
 // Many clients send the request at once, and each waits for `pause` before it reads.
 fn expect_crowd_gets(request: Str, lines: [Text], pause: Duration = 0s) {
   _ = tasks.map_index(crowd_size, _ => with_client(client => {
@@ -113,5 +134,6 @@ fn check_a_full_server_answers_a_crowd_of_any_kind() {
 
 fn main() {
   check_a_full_server_can_make_room()
+  check_a_later_snapshot_lets_a_full_server_fill_a_later_hole()
   check_a_full_server_answers_a_crowd_of_any_kind()
 }

@@ -14,10 +14,12 @@ pub const crowd_size = 28  // nearly as many clients as a limit of 64M lets in
 
 pub fn port() -> net.Port { settings.port("PORT") else panic("PORT isn't set") }
 
-// Starts the server, and doesn't wait until it's ready.
-pub fn launch(folder: Str, limit: Setting = "512M", log: exec.Stdio = :inherit) -> exec.Child {
+// Starts the server, and doesn't wait until it's ready. With no folder, it leaves out --data.
+pub fn launch(folder: Str?, limit: Setting = "512M", log: exec.Stdio = :inherit) -> exec.Child {
   program = Env.get("PROGRAM") else panic("PROGRAM isn't set")
-  command = exec.any_program(program, ["--listen", "127.0.0.1:{port()}", "--data", folder])
+  var flags: List<Text> = ["--listen", "127.0.0.1:{port()}"]
+  if folder is some(name) { flags.extend(["--data", name]) }
+  command = exec.any_program(program, flags)
   memory = exec.EnvVar { name: "STET_MEMORY", value: limit }
   :started(server) = exec.start(command, exec.Start {
     output: :pipe,
@@ -32,6 +34,12 @@ pub fn start_server(folder: Str, limit: Setting = "512M") -> exec.Child {
   server = launch(folder, limit)
   if Exec.stream(server, :output)?.next() is none { panic("the server didn't start") }
   server
+}
+
+pub fn expect_exit(server: exec.Child, expected: Int) {
+  if not (Exec.wait(server) is :exited(code) and code == expected) {
+    panic("the server didn't exit with {expected}")
+  }
 }
 
 pub fn stop_server(server: exec.Child) {
@@ -83,6 +91,15 @@ pub fn expect_each(count: Int, exchange: fn(Int) -> (Text, Text)) {
       expect_lines(edit client, batch.map(((_, reply)) => reply))
     }
   )
+}
+
+// Makes the attempt ten times a second, until it returns true. That has to be within 10 seconds.
+pub fn expect_soon<E>(what: Str, attempt: fn() -> Bool fails E) {
+  deadline = Clock.monotonic() + 10s
+  while not attempt() {
+    if Clock.monotonic() > deadline { panic("gave up waiting for {what}") }
+    _ = tasks.sleep(100ms)
+  }
 }
 
 // ## Filling the memory

@@ -2,7 +2,9 @@
 // the server ran.
 import io
 import tasks
-import ./harness { ask, expect_reply, kill_server, receive, start_server, stop_server, with_client }
+import ./harness {
+  ask, expect_reply, expect_soon, kill_server, receive, start_server, stop_server, with_client,
+}
 
 fn check_snapshots_hold_in_a_renamed_folder() {
   killed = start_server("d", limit: "64M")
@@ -67,7 +69,29 @@ fn check_a_folder_with_the_old_name_is_left_alone() {
   if names_in("first") != before { panic("the other folder was changed") }
 }
 
+fn check_changes_stop_until_the_name_is_put_back() {
+  killed = start_server("home")
+  with_client(client => {
+    io.rename("home", "away")
+    var ballot = 0
+    expect_soon("a storage error", () => {
+      ballot += 1
+      ask(edit client, "PREPARE {ballot} 0") == "ERROR storage"
+    })
+
+    io.rename("away", "home")
+    expect_soon("a vote", () => ask(edit client, "ACCEPT 1000 0 x") == "ACCEPTED 1000 0")
+  })
+
+  kill_server(killed)
+
+  server = start_server("home")
+  with_client(client => expect_reply(edit client, "READ 0 0", ["VOTE 0 1000 x", "END"]))
+  stop_server(server)
+}
+
 fn main() {
   check_snapshots_hold_in_a_renamed_folder()
   check_a_folder_with_the_old_name_is_left_alone()
+  check_changes_stop_until_the_name_is_put_back()
 }

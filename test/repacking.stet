@@ -4,8 +4,8 @@ import random
 import tasks
 import server/listener
 import ./harness {
-  expect_lines, expect_reply, fits, kill_server, max_value_size, start_server, stop_server,
-  with_client,
+  expect_lines, expect_reply, expect_soon, fits, kill_server, max_value_size, start_server,
+  stop_server, with_client,
 }
 
 const first_vote = 1_000_000
@@ -48,11 +48,7 @@ fn Member.expect_room_soon(edit self, edit client: listener.Connection) {
 }
 
 fn retry_while_full(attempt: fn() -> Bool fails listener.EndReason) {
-  deadline = Clock.monotonic() + 10s
-  while not attempt() {
-    if Clock.monotonic() > deadline { panic("there's still no room after a trim") }
-    _ = tasks.sleep(100ms)
-  }
+  expect_soon("room after a trim", attempt)
 }
 
 fn Member.expect_votes(self, edit client: listener.Connection) {

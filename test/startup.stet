@@ -2,7 +2,8 @@
 import exec
 import io
 import ./harness {
-  expect_reply, fill_memory, launch, max_value_size, start_server, stop_server, with_client,
+  expect_exit, expect_reply, fill_memory, launch, max_value_size, start_server, stop_server,
+  with_client,
 }
 
 fn check_a_limit_is_refused(limit: Setting) {
@@ -10,7 +11,7 @@ fn check_a_limit_is_refused(limit: Setting) {
   log = Exec.stream(server, :error) else panic("the log isn't piped")
   message = (log.next() else []).utf8_lossy()
   if not message.contains("64M") { panic("the server said {message}") }
-  if Exec.wait(server) is not :exited(2) { panic("the server didn't exit with 2") }
+  expect_exit(server, 2)
   if io.exists("refused") { panic("the data folder was made") }
 }
 
@@ -40,11 +41,25 @@ fn check_a_server_that_starts_can_settle_its_oldest_slot(limit: Setting) {
 
 fn check_two_servers_cannot_share_a_folder() {
   server = start_server("shared")
-  if Exec.wait(launch("shared")) is not :exited(3) { panic("the second server didn't exit with 3") }
+  expect_exit(launch("shared"), 3)
   stop_server(server)
 }
 
+fn check_two_servers_cannot_share_a_port() {
+  server = start_server("first")
+  expect_exit(launch("second"), 1)
+  stop_server(server)
+}
+
+fn check_a_bad_setting_makes_no_folder() {
+  before = io.list_names(".")
+  expect_exit(launch(folder: none), 2)
+  expect_exit(launch("refused", limit: "8M"), 2)
+  if io.list_names(".") != before { panic("a folder was made") }
+}
+
 fn main() {
+  check_a_bad_setting_makes_no_folder()
   limits: List<Setting> = ["16M", "24M", "32M", "48M", "63M", "64M", "65M", "96M"]
   for limit in limits { check_a_server_that_starts_can_settle_its_oldest_slot(limit) }
   check_a_limit_is_refused("16M")
@@ -53,4 +68,5 @@ fn main() {
   stop_server(start_server("least", limit: "64M"))
   stop_server(start_server("unlimited", limit: "0"))
   check_two_servers_cannot_share_a_folder()
+  check_two_servers_cannot_share_a_port()
 }
