@@ -12,12 +12,13 @@ import server/saved_state
 import server/store
 import ./memory
 import ./parts { Parts }
+import ./requests
 import ./snapshots
 import ./state { database, State }
 import ./talk
 
 // Only a request changes what's stored. Repacking saves the same rows again.
-claim never uses saved_state.Database.change except [talk.answer, memory.repack]
+claim never uses saved_state.Database.change except [requests.answer, memory.repack]
 
 // However many rows are stored, they're only removed a step at a time.
 claim before store.Table.remove_range(_, _, limit) { limit <= state.rows_per_step }

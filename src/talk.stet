@@ -1,19 +1,13 @@
-// Handles one connection. A change gets its reply only once it's safely on disk, and a read sees
-// only what's on disk.
+// Handles one connection: reads its requests, and tells it when one is refused or fails.
 import error
 import io
 import net
 import server/listener
-import server/rules
-import server/saved_state { Database }
-import ./memory
 import ./parts { Parts }
-import ./paxos { Ballot, Boundary, Entry, Hole, Refusal, Slot, Undecided }
+import ./paxos { Refusal }
 import ./protocol { Request }
-import ./reply { Reply }
-import ./safety { decision_in, is_in_a_hole, is_valid, says_trimmed }
-import ./snapshots
-import ./state { database, Entries, rows_per_step, State }
+import ./requests { answer }
+import ./state { database }
 import ./wire
 
 const short_line_size = 16 << 10
@@ -95,268 +89,6 @@ fn respond(edit connection: listener.Connection, files: Parts, request: Request)
       listener.EndReason(reason) => fail reason
     }
   }
-}
-
-// Carries out the request and sends its reply, which is returned only for the claims to read.
-fn answer(edit connection: listener.Connection, files: Parts, request: Request) -> Reply {
-  claim if succeeds { wire.confirms(result.sent, request) }
-  claim if fails Refusal(_) { listener.Connection.send never called }
-
-  // There's no way to send bytes that `result.sent` leaves out.
-  claim never uses network except [Reply.flush]
-  claim Reply.new.calls.size <= 1
-
-  // Nothing is sent about a change until the store has said that it's on disk.
-  claim before listener.Connection.send(_, _) {
-    match request {
-      :list(_, _) | :holes(_) | :status | :snapshot | :get_part(_, _) =>
-        Database.change never called
-      :prepare_from(_, _) => last Database<State>.change<Entries?> returned some(_)
-      :trim(_) => last Database<State>.change<Bool> returned true
-      :put_part(_, _, _) => snapshots.put_part returned _
-      :install(_) => snapshots.install returned _
-      :drop(_) => snapshots.drop returned _
-      else => Database.change returned _
-    }
-  }
-
-  // The state is asked for no change but the one in the request.
-  claim before State.prepare(_, ballot, slot) { request == :prepare(ballot, slot) }
-  claim before State.prepare_from(_, ballot, first, _) { request == :prepare_from(ballot, first) }
-  claim before State.accept(_, ballot, slot, value) { request == :accept(ballot, slot, value) }
-  claim before State.learn(_, slot, value) { request == :learn(slot, value) }
-  claim before State.trim_toward(_, end, _) { request == :trim(end) }
-  claim before snapshots.install(_, snapshot) { request == :install(snapshot) }
-  claim before snapshots.put_part(_, id, index, value) { request == :put_part(id, index, value) }
-  claim before snapshots.drop(_, id) { request == :drop(id) }
-
-  var reply = Reply()
-  last_line = match request {
-    :prepare(ballot, slot) => {
-      entry = change_at(slot, state => state.prepare(ballot, slot))
-      add_entry(edit connection, edit reply, slot, entry)
-      "PROMISED {ballot} {slot}\n"
-    }
-    :prepare_from(ballot, first) => {
-      entries = promise_from(ballot, first)
-      add_entries(edit connection, edit reply, entries, first, paxos.max_slot)
-      "PROMISED-FROM {ballot} {first}\n"
-    }
-    :accept(ballot, slot, value) => {
-      change_at(slot, state => state.accept(ballot, slot, value))
-      "ACCEPTED {ballot} {slot}\n"
-    }
-    :learn(slot, value) => {
-      change_at(slot, state => state.learn(slot, value))
-      "LEARNED {slot}\n"
-    }
-    :list(first, last) => {
-      add_entries(edit connection, edit reply, database.state().snapshot_from(first), first, last)
-      "END\n"
-    }
-    :holes(first) => {
-      undecided = add_holes(edit connection, edit reply, database.state(), first)
-      "UNDECIDED-FROM {undecided.tail}\n"
-    }
-    :trim(end) => {
-      while not trim_one_step(end) {}
-      memory.repack_after_trim()
-      "TRIMMED {end}\n"
-    }
-    :status => {
-      saved = database.state()
-      "STATUS {saved.first_kept} {saved.first_undecided}\n"
-    }
-    :put_part(id, index, value) => {
-      snapshots.put_part(files, id, index, value)
-      "STORED {id.slot} {id.name} {index}\n"
-    }
-    :install(snapshot) => {
-      snapshots.install(files, snapshot)
-      "INSTALLED {snapshot.id.slot} {snapshot.id.name} {snapshot.count}\n"
-    }
-    :snapshot => match database.state().installed {
-      some(snapshot) => "SNAPSHOT {snapshot.id.slot} {snapshot.id.name} {snapshot.count}\n"
-      none => "NO-SNAPSHOT\n"
-    }
-    :get_part(id, index) => {
-      value = snapshots.get_part(files, id, index)
-      reply.add(edit connection, "PART {id.slot} {id.name} {index} ")
-      reply.add(edit connection, value)
-      "\n"
-    }
-    :drop(id) => {
-      snapshots.drop(files, id)
-      "DROPPED {id.slot} {id.name}\n"
-    }
-  }
-
-  reply.end(edit connection, last_line)
-  reply
-}
-
-// Runs `apply` as one change, and waits until it's on disk. Later slots run out of room before the
-// oldest one does, or else a hole there would block the trim that makes more.
-fn change_at<T: Copy + Owned>(
-  slot: Slot,
-  apply: pure fn(edit State) -> T fails Refusal uses nothing,
-) -> T {
-  if slot > database.state().first_kept and memory.is_full() {
-    // A refusal comes before a lack of room, so try the request on a copy, which shares its rows.
-    // Trying it in a change would make it wait, and many waiting values would use up the rest.
-    var scratch = copy database.state().value
-
-    // allow(lost-edit): only its refusal is wanted
-    _ = apply(edit scratch)
-    fail error.new(507, "memory is full, except for the oldest slot")
-  }
-
-  database.change(rules.no_caller(), (state, tx) => {
-    if slot == state.first_kept { tx.allow_when_full() }
-    apply(edit state)
-  })
-}
-
-// Returns the entries to report, once the promise is on disk and those that it outdates are freed.
-fn promise_from(ballot: Ballot, first: Slot) -> Entries {
-  loop {
-    entries = change_at(first, state => state.prepare_from(ballot, first, rows_per_step)) else {
-      free_outdated_promises()
-      continue
-    }
-
-    // The promise holds either way, so the proposer should hear of it.
-    free_outdated_promises() catch e { Log.line("can't free the outdated promises yet: {e}") }
-    return entries
-  }
-}
-
-fn free_outdated_promises() {
-  while database.state().outdated_after is not none {
-    database.change(rules.no_caller(), (state, tx) => {
-      tx.allow_when_full()
-      state.free_outdated_promises(rows_per_step)
-    })
-  }
-}
-
-// Returns true once every slot before `end` is trimmed, and its memory is free.
-fn trim_one_step(end: Slot) -> Bool {
-  bytes = memory.bytes_in_trim_step(end)
-  is_done = database.change(rules.no_caller(), (state, tx) => {
-    tx.allow_when_full()
-    state.trim_toward(end, rows_per_step)
-  })
-
-  memory.count_trimmed(bytes)
-  is_done
-}
-
-// The values are added from where they are, since a copy would be held until the client had read
-// it.
-fn add_entry(edit connection: listener.Connection, edit reply: Reply, slot: Slot, entry: Entry) {
-  claim if succeeds {
-    reply.written() == old reply.written() + wire.slot_lines(slot, entry)
-  }
-
-  if entry.vote is some(vote) {
-    reply.add_line(edit connection, "VOTE {slot} {vote.ballot} ", vote.value)
-  }
-
-  if entry.decision is some(value) { reply.add_line(edit connection, "DECIDED {slot} ", value) }
-}
-
-fn add_entries(
-  edit connection: listener.Connection,
-  edit reply: Reply,
-  entries: Entries,
-  first: Slot,
-  last: Slot,
-) {
-  claim if succeeds {
-    reply.written() == old reply.written() + wire.report(entries, first, last)
-  }
-
-  _report = memory.Report()
-  spec var done: Int = first - 1
-  for row in entries.all().from(first).through(last) {
-    invariant done == first - 1 or first <= done <= last
-    invariant reply.written() == old reply.written() + wire.report(entries, first, done)
-    invariant every slot: Slot {
-      identical(
-        _rest.rows_left().get(slot),
-        if done < slot <= last { entries.row(slot) } else { none },
-      )
-    }
-
-    slot = row.key()
-    proof wire.empty_slots_add_nothing(entries, first, done, slot - 1)
-    _ = entries.read(slot, entry => add_entry(edit connection, edit reply, slot, entry))
-    spec done = slot
-  }
-
-  if first <= last {
-    proof wire.empty_slots_add_nothing(entries, first, done, last)
-  }
-}
-
-// Adds the line of each hole from `first` on, as it's found.
-fn add_holes(
-  edit connection: listener.Connection,
-  edit reply: Reply,
-  saved: State,
-  first: Slot,
-) -> Undecided {
-  claim (fails Refusal(_)) == (first < saved.first_kept)
-  claim if fails Refusal(refusal) {
-    says_trimmed(saved, refusal) and listener.Connection.send never called
-  }
-
-  claim if succeeds {
-    reply.written() == old reply.written() + wire.hole_lines(result.holes)
-  }
-
-  claim if succeeds and is_valid(saved) {
-    every slot: Slot {
-      (slot >= result.tail or is_in_a_hole(result.holes, slot))
-        == (slot >= first and decision_in(saved, slot) is none)
-    }
-  }
-
-  entries = saved.snapshot_from(first)
-  _report = memory.Report()
-  spec var holes = List<Hole>()
-  var next: Boundary = max(first, saved.first_undecided)
-  for row in entries.all().from(next) {
-    invariant next >= first
-    invariant reply.written() == old reply.written() + wire.hole_lines(holes)
-    invariant if is_valid(saved) {
-      every slot: Slot {
-        is_in_a_hole(holes, slot) == (first <= slot < next and decision_in(saved, slot) is none)
-      }
-    }
-
-    invariant every slot: Slot {
-      if slot >= next and decision_in(saved, slot) is not none {
-        _rest.rows_left().get(slot) is not none
-      }
-    }
-
-    invariant every slot: Slot {
-      if _rest.rows_left().get(slot) is not none { slot >= next }
-    }
-
-    if row.read(entry => entry.decision is none) { continue }
-    slot = row.key()
-    if next < slot {
-      reply.add(edit connection, "HOLE {next} {slot - 1}\n")
-      spec holes = holes + [Hole { first: next, last: slot - 1 }]
-    }
-
-    next = slot + 1
-  }
-
-  Undecided { holes: proof_only(holes), tail: next }
 }
 
 // Logs why a request failed, and returns the line that tells the client.

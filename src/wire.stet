@@ -3,9 +3,9 @@
 import server/saved_state { Database }
 import ./paxos { Ballot, Entry, Hole, Refusal, Slot, Vote }
 import ./protocol { Request }
+import ./reports
 import ./snapshots
 import ./state { Entries, State }
-import ./talk
 
 // ## Reports
 
@@ -84,7 +84,7 @@ pub spec fn confirms(sent: [u8], request: Request) -> Bool {
     :list(first, last) => any State.snapshot_from(_, its_first) returned entries {
       its_first == first and sent == report(entries, first, last) + "END\n"
     }
-    :holes(first) => any talk.add_holes(_, _, _, its_first) returned undecided {
+    :holes(first) => any reports.add_holes(_, _, _, its_first) returned undecided {
       its_first == first
         and sent == hole_lines(undecided.holes) + "UNDECIDED-FROM {undecided.tail}\n"
     }

@@ -1,0 +1,69 @@
+// Runs the changes that requests make to the store, and waits until they're on disk.
+import error
+import server/rules
+import ./memory
+import ./paxos { Ballot, Refusal, Slot }
+import ./state { database, Entries, rows_per_step, State }
+
+// Runs `apply` as one change, and waits until it's on disk. Later slots run out of room before the
+// oldest one does, or else a hole there would block the trim that makes more.
+pub fn run_at<T: Copy + Owned>(
+  slot: Slot,
+  apply: pure fn(edit State) -> T fails Refusal uses nothing,
+) -> T {
+  if slot > database.state().first_kept and memory.is_full() {
+    // A refusal comes before a lack of room, so try the request on a copy, which shares its rows.
+    // Trying it in a change would make it wait, and many waiting values would use up the rest.
+    var scratch = copy database.state().value
+
+    // allow(lost-edit): only its refusal is wanted
+    _ = apply(edit scratch)
+    fail error.new(507, "memory is full, except for the oldest slot")
+  }
+
+  database.change(rules.no_caller(), (state, tx) => {
+    if slot == state.first_kept { tx.allow_when_full() }
+    apply(edit state)
+  })
+}
+
+// Returns the entries to report, once the promise is on disk and those that it outdates are freed.
+pub fn promise_from(ballot: Ballot, first: Slot) -> Entries {
+  loop {
+    entries = run_at(first, state => state.prepare_from(ballot, first, rows_per_step)) else {
+      free_outdated_promises()
+      continue
+    }
+
+    // The promise holds either way, so the proposer should hear of it.
+    free_outdated_promises() catch e { Log.line("can't free the outdated promises yet: {e}") }
+    return entries
+  }
+}
+
+fn free_outdated_promises() {
+  while database.state().outdated_after is not none {
+    database.change(rules.no_caller(), (state, tx) => {
+      tx.allow_when_full()
+      state.free_outdated_promises(rows_per_step)
+    })
+  }
+}
+
+// Returns once every slot before `end` is trimmed, and its rows are freed.
+pub fn trim(end: Slot) {
+  while not trim_one_step(end) {}
+  memory.repack_after_trim()
+}
+
+// Returns true if there are no more rows to free.
+fn trim_one_step(end: Slot) -> Bool {
+  bytes = memory.bytes_in_trim_step(end)
+  is_done = database.change(rules.no_caller(), (state, tx) => {
+    tx.allow_when_full()
+    state.trim_toward(end, rows_per_step)
+  })
+
+  memory.count_trimmed(bytes)
+  is_done
+}
