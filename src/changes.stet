@@ -1,12 +1,14 @@
 // Runs the changes that requests make to the store, and waits until they're on disk.
-import error
 import server/rules
 import ./memory
 import ./paxos { Ballot, Refusal, Slot }
 import ./state { database, Entries, rows_per_step, State }
 
-// Runs `apply` as one change, and waits until it's on disk. Later slots run out of room before the
-// oldest one does, or else a hole there would block the trim that makes more.
+// The memory that's left is kept for the oldest slot, and the change was to a later one.
+pub data MemoryFull {}
+
+// Runs `apply` as one change to the slot. Later slots run out of room before the oldest one does,
+// or else a hole there would block the trim that makes more.
 pub fn run_at<T: Copy + Owned>(
   slot: Slot,
   apply: pure fn(edit State) -> T fails Refusal uses nothing,
@@ -18,11 +20,21 @@ pub fn run_at<T: Copy + Owned>(
 
     // allow(lost-edit): only its refusal is wanted
     _ = apply(edit scratch)
-    fail error.new(507, "memory is full, except for the oldest slot")
+    fail MemoryFull {}
   }
 
   database.change(rules.no_caller(), (state, tx) => {
     if slot == state.first_kept { tx.allow_when_full() }
+    apply(edit state)
+  })
+}
+
+// Runs `apply` as one change that frees memory or takes none, which a full server needs the most.
+pub fn run_even_if_full<T: Copy + Owned, E: Copy + Owned>(
+  apply: pure fn(edit State) -> T fails E uses nothing,
+) -> T {
+  database.change(rules.no_caller(), (state, tx) => {
+    tx.allow_when_full()
     apply(edit state)
   })
 }
@@ -43,10 +55,7 @@ pub fn promise_from(ballot: Ballot, first: Slot) -> Entries {
 
 fn free_outdated_promises() {
   while database.state().outdated_after is not none {
-    database.change(rules.no_caller(), (state, tx) => {
-      tx.allow_when_full()
-      state.free_outdated_promises(rows_per_step)
-    })
+    run_even_if_full(state => state.free_outdated_promises(rows_per_step))
   }
 }
 
@@ -59,11 +68,7 @@ pub fn trim(end: Slot) {
 // Returns true if there are no more rows to free.
 fn trim_one_step(end: Slot) -> Bool {
   bytes = memory.bytes_in_trim_step(end)
-  is_done = database.change(rules.no_caller(), (state, tx) => {
-    tx.allow_when_full()
-    state.trim_toward(end, rows_per_step)
-  })
-
+  is_done = run_even_if_full(state => state.trim_toward(end, rows_per_step))
   memory.count_trimmed(bytes)
   is_done
 }

@@ -1,9 +1,9 @@
 // Carries out the requests that involve both the store and the files of a snapshot's parts.
 import error
 import tasks
-import server/rules
 import server/saved_state { Database }
 import server/slots
+import ./changes
 import ./parts { Parts }
 import ./paxos { PartIndex, Refusal, Snapshot, SnapshotId, Value }
 import ./state { database, State }
@@ -24,7 +24,7 @@ pub fn put_part(files: Parts, id: SnapshotId, index: PartIndex, value: Value) {
 
   one_at_a_time(() => {
     // This edits nothing, but as a change it waits for the earlier ones to reach the disk.
-    is_installed = change(state => state.admit_part(id, index))
+    is_installed = changes.run_even_if_full(state => state.admit_part(id, index))
 
     saved = files.read(id, index) else {
       if is_installed { fail lost_part(id, index) }
@@ -63,11 +63,11 @@ pub fn install(files: Parts, snapshot: Snapshot) {
     files.sync(snapshot.id)
 
     // A refusal comes before any damage, and a repeat has no good snapshot to replace.
-    is_installed = change(state => state.admit_install(snapshot, saved))
+    is_installed = changes.run_even_if_full(state => state.admit_install(snapshot, saved))
     if is_installed { return }
 
     check_parts(files, snapshot)
-    change(state => state.install(snapshot, saved))
+    changes.run_even_if_full(state => state.install(snapshot, saved))
   })
 }
 
@@ -98,7 +98,7 @@ pub fn drop(files: Parts, id: SnapshotId) {
 
   one_at_a_time(() => {
     // A plain read could miss an install that wasn't confirmed, but may yet prove to be on disk.
-    is_superseded = change(state => {
+    is_superseded = changes.run_even_if_full(state => {
       claim identical(state, old state)
 
       state.admit_drop(id)
@@ -163,12 +163,4 @@ pub fn keep_discarding(files: Parts) {
 fn one_at_a_time<E>(work: fn() fails E) {
   slots.run_when_free("parts", () => 1, forever, work)
     else fail error.new(503, "the request was canceled before its turn")
-}
-
-// These changes take no memory, and a server that's full is the one that needs them.
-fn change<T: Copy + Owned>(apply: pure fn(edit State) -> T fails Refusal uses nothing) -> T {
-  database.change(rules.no_caller(), (state, tx) => {
-    tx.allow_when_full()
-    apply(edit state)
-  })
 }

@@ -3,6 +3,7 @@ import error
 import io
 import net
 import server/listener
+import ./changes
 import ./parts { Parts }
 import ./paxos { Refusal }
 import ./protocol { Request }
@@ -11,6 +12,9 @@ import ./state { database }
 import ./wire
 
 const short_line_size = 16 << 10
+
+// The store's errors have HTTP statuses. It gives this one if memory or the disk has no room.
+const store_is_full_status = 507
 
 pub const options: listener.Options = listener.Options {
   idle_timeout: 10m,
@@ -84,22 +88,30 @@ fn respond(edit connection: listener.Connection, files: Parts, request: Request)
   _ = answer(edit connection, files, request) catch e {
     return match e {
       Refusal(refusal) => connection.send(protocol.refusal_line(refusal))
-      error.Error(failure) => connection.send(report_failure(failure))
-      io.Error(failure) => connection.send(report_file_failure(failure))
+      changes.MemoryFull(_) => send_error(
+        edit connection,
+        is_full: true,
+        log: "can't carry out a request: memory is full, except for the oldest slot",
+      )
+      error.Error(failure) => send_error(
+        edit connection,
+        is_full: failure.status == store_is_full_status,
+        log: "can't carry out a request: {failure}",
+      )
+      io.Error(failure) => send_error(
+        edit connection,
+        is_full: failure.reason is :full,
+        log: "can't use a snapshot's files: {failure}",
+      )
       listener.EndReason(reason) => fail reason
     }
   }
 }
 
-// Logs why a request failed, and returns the line that tells the client.
-fn report_failure(failure: error.Error) -> Text {
-  Log.line("can't carry out a request: {failure}")
-  if failure.status == 507 { "ERROR full\n" } else { "ERROR storage\n" }
-}
-
-fn report_file_failure(failure: io.Error) -> Text {
-  Log.line("can't use a snapshot's files: {failure}")
-  if failure.reason is :full { "ERROR full\n" } else { "ERROR storage\n" }
+// The client is only told whether there was a lack of room, and the log gets the rest.
+fn send_error(edit connection: listener.Connection, is_full: Bool, log: LogLine) {
+  Log.line(log)
+  connection.send(if is_full { "ERROR full\n" } else { "ERROR storage\n" })
 }
 
 pub fn send_goodbye(socket: net.Conn, reason: listener.EndReason) {
