@@ -2,6 +2,7 @@
 import server/rules
 import ./memory
 import ./paxos { Ballot, Refusal, Slot }
+import ./repacking
 import ./state { database, Entries, rows_per_step, State }
 
 // The memory that's left is kept for the oldest slot, and the change was to a later one.
@@ -62,13 +63,13 @@ fn free_outdated_promises() {
 // Returns once every slot before `end` is trimmed, and its rows are freed.
 pub fn trim(end: Slot) {
   while not trim_one_step(end) {}
-  memory.repack_after_trim()
+  repacking.run_after_trim()
 }
 
 // Returns true if there are no more rows to free.
 fn trim_one_step(end: Slot) -> Bool {
-  bytes = memory.bytes_in_trim_step(end)
+  bytes = repacking.bytes_in_trim_step(end)
   is_done = run_even_if_full(state => state.trim_toward(end, rows_per_step))
-  memory.count_trimmed(bytes)
+  repacking.count_trimmed(bytes)
   is_done
 }

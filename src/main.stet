@@ -4,21 +4,23 @@
 import cli
 import io
 import net
+import runtime
 import system
 import tasks
 import unix
+import server/config
 import server/listener
 import server/saved_state
 import server/store
-import ./memory
 import ./parts { Parts }
+import ./repacking
 import ./requests
 import ./snapshots
 import ./state { database, State }
 import ./talk
 
 // Only a request changes what's stored. Repacking saves the same rows again.
-claim never uses saved_state.Database.change except [requests.answer, memory.repack]
+claim never uses saved_state.Database.change except [requests.answer, repacking.repack]
 
 // However many rows are stored, they're only removed a step at a time.
 claim before store.Table.remove_range(_, _, limit) { limit <= state.rows_per_step }
@@ -34,6 +36,15 @@ claim never uses Parts.discard_superseded except [snapshots.keep_discarding]
 data Options is cli.Cli {
   listen: net.Address,  // where proposers connect
   data: cli.File,       // the folder that holds the promises, votes and snapshots
+}
+
+// With less, the runtime resets requests before they've used the room that memory.stet keeps.
+const least_memory_limit = 64 << 20
+
+fn check_memory_limit() {
+  if runtime.read(:memory_limit) is some(limit) and limit < least_memory_limit {
+    fail config.invalid("STET_MEMORY", "the memory limit has to be at least 64M, or 0 for none")
+  }
 }
 
 fn run_listener(address: net.Address, files: Parts) {
@@ -62,7 +73,7 @@ fn run_listener(address: net.Address, files: Parts) {
     talk.send_goodbye,
     background: () => {
       snapshots.finish_dropping(files)
-      _ = tasks.all(() => snapshots.keep_discarding(files), memory.keep_repacking)
+      _ = tasks.all(() => snapshots.keep_discarding(files), repacking.keep_repacking)
     },
   )
   if not has_listened { tasks.quit(1) }
@@ -73,7 +84,7 @@ fn run_listener(address: net.Address, files: Parts) {
 fn main() {
   system.private_file_modes()  // so that this machine's other users can't read what it saves
   options = cli.read<Options>("acceptor")
-  memory.check_limit()
+  check_memory_limit()
   folder = options.data.path()
 
   // The folder could be renamed while the store loads, so open it first if it's there.

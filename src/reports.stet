@@ -1,7 +1,7 @@
 // Writes the lines that list entries and holes.
 import server/listener
-import ./memory
 import ./paxos { Boundary, Entry, Hole, Refusal, Slot, Undecided }
+import ./repacking
 import ./reply { Reply }
 import ./safety { decision_in, is_in_a_hole, is_valid, says_trimmed }
 import ./state { Entries, State }
@@ -37,7 +37,7 @@ pub fn add_entries(
     reply.written() == old reply.written() + wire.report(entries, first, last)
   }
 
-  _report = memory.Report()
+  hold = repacking.put_on_hold()
   spec var done: Int = first - 1
   for row in entries.all().from(first).through(last) {
     invariant done == first - 1 or first <= done <= last
@@ -55,6 +55,7 @@ pub fn add_entries(
     spec done = slot
   }
 
+  hold.release()
   if first <= last {
     proof wire.empty_slots_add_nothing(entries, first, done, last)
   }
@@ -84,7 +85,7 @@ pub fn add_holes(
   }
 
   entries = saved.snapshot_from(first)
-  _report = memory.Report()
+  hold = repacking.put_on_hold()
   spec var holes = List<Hole>()
   var next: Boundary = max(first, saved.first_undecided)
   for row in entries.all().from(next) {
@@ -116,5 +117,6 @@ pub fn add_holes(
     next = slot + 1
   }
 
+  hold.release()
   Undecided { holes: proof_only(holes), tail: next }
 }

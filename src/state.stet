@@ -367,7 +367,7 @@ fn State.has_trimmed_rows(self) -> Bool {
     or not @standing_promises.all().before(@first_kept).limit(1).keys().is_empty()
 }
 
-// Saves the rows from `first` up to `end` again, which moves them in memory (memory.stet).
+// Saves the rows from `first` up to `end` again, which moves them in memory (repacking.stet).
 pub fn State.repack(edit self, first: Slot, end: Boundary) {
   claim safety.same_rows(old self, self)
   claim if is_valid(old self) { is_safe_change(old self, self) }
