@@ -19,7 +19,7 @@ type Cluster {
 fn ask(edit acceptor: State, ballot: Ballot, first: Slot, is_standing: Bool) -> List<Entry> {
   if not is_standing { return [acceptor.prepare(ballot, first)] }
   loop {
-    if acceptor.prepare_from(ballot, first, max_rows: 1) is some(entries) {
+    if acceptor.prepare_from(ballot, first, max_rows: 1) is :done(entries) {
       return List.filled_by(slot_count - first, offset => entries.get(first + offset) else Entry {})
     }
 
@@ -62,7 +62,7 @@ test "rival proposers never get two values chosen for a slot" (seed: u64) {
         }
       }
       4 => _ = cluster.acceptors[acceptor].trim_toward(slot, max_rows: 2) catch :undecided(_) {
-        false
+        continue
       }
       else => if not cluster.proposals.is_empty() {
         age = rng.below(min(cluster.proposals.size, 8))

@@ -3,7 +3,7 @@ import server/rules
 import ./memory
 import ./paxos { Ballot, Refusal, Slot }
 import ./repacking
-import ./state { database, Entries, rows_per_step, State }
+import ./state { database, Entries, rows_per_step, State, TrimStep }
 
 // The memory that's left is kept for the oldest slot, and the change was to a later one.
 pub data MemoryFull {}
@@ -43,14 +43,14 @@ pub fn run_even_if_full<T: Copy + Owned, E: Copy + Owned>(
 // Returns the entries to report, once the promise is on disk and those that it outdates are freed.
 pub fn promise_from(ballot: Ballot, first: Slot) -> Entries {
   loop {
-    entries = run_at(first, state => state.prepare_from(ballot, first, rows_per_step)) else {
-      free_outdated_promises()
-      continue
+    match run_at(first, state => state.prepare_from(ballot, first, rows_per_step)) {
+      :call_again => free_outdated_promises()
+      :done(entries) => {
+        // The promise holds either way, so the proposer should hear of it.
+        free_outdated_promises() catch e { Log.line("can't free the outdated promises yet: {e}") }
+        return entries
+      }
     }
-
-    // The promise holds either way, so the proposer should hear of it.
-    free_outdated_promises() catch e { Log.line("can't free the outdated promises yet: {e}") }
-    return entries
   }
 }
 
@@ -62,14 +62,13 @@ fn free_outdated_promises() {
 
 // Returns once every slot before `end` is trimmed, and its rows are freed.
 pub fn trim(end: Slot) {
-  while not trim_one_step(end) {}
+  while trim_one_step(end) is :call_again {}
   repacking.run_after_trim()
 }
 
-// Returns true if there are no more rows to free.
-fn trim_one_step(end: Slot) -> Bool {
+fn trim_one_step(end: Slot) -> TrimStep {
   bytes = repacking.bytes_in_trim_step(end)
-  is_done = run_even_if_full(state => state.trim_toward(end, rows_per_step))
+  step = run_even_if_full(state => state.trim_toward(end, rows_per_step))
   repacking.count_trimmed(bytes)
-  is_done
+  step
 }

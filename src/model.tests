@@ -15,7 +15,7 @@ pub type Step =
   | prepare_from(FewBallots, FewSlots)
   | accept(FewBallots, FewSlots, Color)
   | learn(FewSlots, Color)
-  | list(FewSlots, FewSlots)
+  | read(FewSlots, FewSlots)
   | holes(FewSlots)
   | trim(FewSlots)
   | status
@@ -36,7 +36,7 @@ pub fn random_step(edit rng: random.Rng, has_snapshots: Bool) -> Step {
     1 => :prepare_from(ballot, slot)
     2 | 3 => :accept(ballot, slot, color)
     4 | 5 => :learn(slot, color)
-    6 => :list(slot, rng.below(slot_count - 1))
+    6 => :read(slot, rng.below(slot_count - 1))
     7 => :holes(slot)
     8 => :trim(slot)
     else => :status
@@ -63,7 +63,7 @@ pub fn Step.line(self) -> Text {
     :prepare_from(ballot, first) => "PREPARE-FROM {ballot} {first}"
     :accept(ballot, slot, color) => "ACCEPT {ballot} {slot} {color.name}"
     :learn(slot, color) => "LEARN {slot} {color.name}"
-    :list(one, other) => "READ {min(one, other)} {max(one, other)}"
+    :read(one, other) => "READ {min(one, other)} {max(one, other)}"
     :holes(first) => "HOLES {first}"
     :trim(end) => "TRIM {end}"
     :status => "STATUS"
@@ -114,7 +114,7 @@ pub fn Model.reply(edit self, step: Step) -> Text {
       @cells[slot].decision = color
       "LEARNED {slot}"
     }
-    :list(one, other) => "{@report(min(one, other), max(one, other))}END"
+    :read(one, other) => "{@report(min(one, other), max(one, other))}END"
     :holes(first) => @holes(first)
     :trim(end) => {
       if @installed is some(installed) {
@@ -187,7 +187,7 @@ fn lowest_slot(step: Step) -> Int? {
       | :holes(slot)
       | :put_part(slot, _, _, _)
       | :install(slot, _, _) => slot
-    :list(one, other) => min(one, other)
+    :read(one, other) => min(one, other)
     :trim(_) | :status | :snapshot | :get_part(_, _, _) | :drop(_, _) => none
   }
 }

@@ -10,7 +10,7 @@ pub type Request =
   | prepare_from(ballot: Ballot, first: Slot)
   | accept(ballot: Ballot, slot: Slot, value: Value)
   | learn(slot: Slot, value: Value)
-  | list(first: Slot, last: Slot)
+  | read(first: Slot, last: Slot)
   | holes(first: Slot)
   | trim(end: Slot)
   | status
@@ -32,7 +32,7 @@ pub fn parse(line: [u8]) -> Request? {
     ["READ", first_word, last_word] => {
       first = try parse_slot(first_word)
       last = try parse_slot(last_word)
-      if first <= last { :list(first, last) } else { none }
+      if first <= last { :read(first, last) } else { none }
     }
     ["HOLES", first] => :holes(try parse_slot(first))
     ["TRIM", end] => :trim(try parse_slot(end))

@@ -27,7 +27,7 @@ test "a value is one word of printable ASCII, up to 256 KiB long" {
 }
 
 test "a range can't end before it starts" {
-  expect parse("READ 3 3") == :list(3, 3)
+  expect parse("READ 3 3") == :read(3, 3)
   expect parse("READ 3 2") is none
 }
 

@@ -84,7 +84,7 @@ pub fn add_holes(
     }
   }
 
-  entries = saved.snapshot_from(first)
+  entries = saved.entries_to_report(first)
   hold = repacking.put_on_hold()
   spec var holes = List<Hole>()
   var next: Boundary = max(first, saved.first_undecided)

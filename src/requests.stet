@@ -9,7 +9,7 @@ import ./protocol { Request }
 import ./reply { Reply }
 import ./reports
 import ./snapshots
-import ./state { database, Entries, State }
+import ./state { database, PromiseStep, State, TrimStep }
 import ./wire
 
 // Carries out the request and sends its reply, which is returned only for the claims to read.
@@ -24,10 +24,10 @@ pub fn answer(edit connection: listener.Connection, files: Parts, request: Reque
   // Nothing is sent about a change until the store has said that it's on disk.
   claim before listener.Connection.send(_, _) {
     match request {
-      :list(_, _) | :holes(_) | :status | :snapshot | :get_part(_, _) =>
+      :read(_, _) | :holes(_) | :status | :snapshot | :get_part(_, _) =>
         Database.change never called
-      :prepare_from(_, _) => last Database<State>.change<Entries?> returned some(_)
-      :trim(_) => last Database<State>.change<Bool> returned true
+      :prepare_from(_, _) => last Database<State>.change<PromiseStep> returned :done(_)
+      :trim(_) => last Database<State>.change<TrimStep> returned :done
       :put_part(_, _, _) => snapshots.put_part returned _
       :install(_) => snapshots.install returned _
       :drop(_) => snapshots.drop returned _
@@ -65,11 +65,11 @@ pub fn answer(edit connection: listener.Connection, files: Parts, request: Reque
       changes.run_at(slot, state => state.learn(slot, value))
       "LEARNED {slot}\n"
     }
-    :list(first, last) => {
+    :read(first, last) => {
       reports.add_entries(
         edit connection,
         edit reply,
-        database.state().snapshot_from(first),
+        database.state().entries_to_report(first),
         first,
         last,
       )

@@ -82,8 +82,8 @@ pub spec fn standing_promises_rise(state: State) -> Bool {
       standing_promises_allow(state, slot, ballot)
     }
   })
-    and if state.outdated_after is some(latest) {
-      state.standing_promises.row(latest) is some(highest)
+    and if state.outdated_after is some(last_in_force) {
+      state.standing_promises.row(last_in_force) is some(highest)
         and standing_promises_allow(state, paxos.max_slot, highest)
     }
 }

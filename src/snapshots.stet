@@ -19,15 +19,15 @@ pub fn put_part(files: Parts, id: SnapshotId, index: PartIndex, value: Value) {
   // Nothing else is saved, and nothing is ever added to the installed snapshot.
   claim before Parts.save(_, its_id, its_index, its_value) {
     (its_id, its_index, its_value) == (id, index, value)
-      and State.admit_part(_, id, index) returned false
+      and State.admit_part(_, id, index) returned :not_installed
   }
 
   one_at_a_time(() => {
     // This edits nothing, but as a change it waits for the earlier ones to reach the disk.
-    is_installed = changes.run_even_if_full(state => state.admit_part(id, index))
+    admission = changes.run_even_if_full(state => state.admit_part(id, index))
 
     saved = files.read(id, index) else {
-      if is_installed { fail lost_part(id, index) }
+      if admission is :already_installed { fail lost_part(id, index) }
       return files.save(id, index, value)
     }
 
@@ -40,7 +40,8 @@ pub fn put_part(files: Parts, id: SnapshotId, index: PartIndex, value: Value) {
 pub fn install(files: Parts, snapshot: Snapshot) {
   claim if succeeds { Database.change returned _ and Database.change never failed }
   claim if succeeds {
-    State.install(_, snapshot, _) returned _ or State.admit_install(_, snapshot, _) returned true
+    State.install(_, snapshot, _) returned _
+      or State.admit_install(_, snapshot, _) returned :already_installed
   }
 
   claim before State.admit_install(_, its_snapshot, saved) {
@@ -63,8 +64,8 @@ pub fn install(files: Parts, snapshot: Snapshot) {
     files.sync(snapshot.id)
 
     // A refusal comes before any damage, and a repeat has no good snapshot to replace.
-    is_installed = changes.run_even_if_full(state => state.admit_install(snapshot, saved))
-    if is_installed { return }
+    admission = changes.run_even_if_full(state => state.admit_install(snapshot, saved))
+    if admission is :already_installed { return }
 
     check_parts(files, snapshot)
     changes.run_even_if_full(state => state.install(snapshot, saved))
@@ -89,23 +90,23 @@ fn check_parts(files: Parts, snapshot: Snapshot) {
 pub fn drop(files: Parts, id: SnapshotId) {
   claim if succeeds {
     Database.change returned _
-      and (Parts.drop(_, id) returned _ or State.admit_drop(_, id) returned true)
+      and (Parts.drop(_, id) returned _ or State.admit_drop(_, id) returned :already_superseded)
   }
 
   claim before Parts.drop(_, its_id) {
-    its_id == id and Database.change returned _ and State.admit_drop(_, id) returned false
+    its_id == id and Database.change returned _ and State.admit_drop(_, id) returned :not_superseded
   }
 
   one_at_a_time(() => {
     // A plain read could miss an install that wasn't confirmed, but may yet prove to be on disk.
-    is_superseded = changes.run_even_if_full(state => {
+    admission = changes.run_even_if_full(state => {
       claim identical(state, old state)
 
       state.admit_drop(id)
     })
 
     // A superseded snapshot is already gone for good, and `keep_discarding` may be at its files.
-    if not is_superseded { files.drop(id) }
+    if admission is :not_superseded { files.drop(id) }
   })
 }
 

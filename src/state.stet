@@ -26,7 +26,9 @@ pub type State {
   // from one row to the next, so the nearest row at or before a slot is the one that counts.
   pub readonly standing_promises: store.Table<Slot, Ballot> = store.Table(),
 
-  // But while this is set, its row takes the place of all later ones, which have yet to be freed.
+  // A new standing promise outdates those in all later rows, which may be too many to free in one
+  // change. Until they've all been freed, this is the new promise's slot: its row is the last one
+  // in force, and covers the slots of the rows after it. It's none if every row is in force.
   pub readonly outdated_after: Slot? = none,
 
   pub readonly first_kept: Slot = 0,           // Every slot before it has been trimmed.
@@ -65,7 +67,7 @@ pub fn State.value_bytes_in(self, slot: Slot) -> Size {
 
 // Returns the entries for a report that begins at `first`. That copies no rows, and later changes
 // don't show in it, so a long report can be sent while they go on.
-pub fn State.snapshot_from(self, first: Slot) -> Entries fails Refusal {
+pub fn State.entries_to_report(self, first: Slot) -> Entries fails Refusal {
   claim (fails :trimmed(_)) == (first < @first_kept)
   claim if fails refusal { says_trimmed(self, refusal) }
   claim if first >= @first_kept { succeeds and identical(result, @entries) }
@@ -164,10 +166,13 @@ pub fn State.prepare(edit self, ballot: Ballot, slot: Slot) -> Entry fails Refus
   entry
 }
 
-// Makes that promise for `first` and every later slot, and returns the entries to report. It frees
-// no more than `max_rows` of the promises that it outdates. If an earlier call left some that have
-// to be freed first, it does nothing and returns none.
-pub fn State.prepare_from(edit self, ballot: Ballot, first: Slot, max_rows: StepSize) -> Entries?
+pub type PromiseStep =
+  | done(to_report: Entries)
+  | call_again  // Nothing has changed. Free the promises that an earlier call outdated first.
+
+// Makes the promise of `prepare` for `first` and every later slot. It frees no more than `max_rows`
+// of the promises that it outdates.
+pub fn State.prepare_from(edit self, ballot: Ballot, first: Slot, max_rows: StepSize) -> PromiseStep
     fails Refusal {
   claim (fails :trimmed(_)) == (first < old @first_kept)
   claim if is_valid(old self) {
@@ -182,10 +187,11 @@ pub fn State.prepare_from(edit self, ballot: Ballot, first: Slot, max_rows: Step
   }
 
   claim if succeeds {
-    (result is none) == ((old @outdated_after) is some(latest) and first > latest)
+    (result is :call_again)
+      == ((old @outdated_after) is some(last_in_force) and first > last_in_force)
   }
 
-  claim if succeeds and result is some(entries) {
+  claim if succeeds and result is :done(entries) {
     every slot: Slot {
       if slot >= first {
         is_promised(self, slot, ballot) and entries.row(slot) == (old @entries).row(slot)
@@ -193,7 +199,7 @@ pub fn State.prepare_from(edit self, ballot: Ballot, first: Slot, max_rows: Step
     }
   }
 
-  claim if succeeds and result is not none and is_valid(old self) {
+  claim if succeeds and result is :done(_) and is_valid(old self) {
     promises_just(old self, self, ballot, first, paxos.max_slot)
   }
 
@@ -201,18 +207,18 @@ pub fn State.prepare_from(edit self, ballot: Ballot, first: Slot, max_rows: Step
     and same_decisions(old self, self)
     and @first_kept == old @first_kept
   claim @installed == old @installed
-  claim if fails or result is none { identical(self, old self) }
+  claim if fails or result is :call_again { identical(self, old self) }
   claim if is_valid(old self) { is_safe_change(old self, self) }
 
-  entries = @snapshot_from(first)
+  entries = @entries_to_report(first)
   promised = @highest_promise_from(first)
   if ballot < promised { fail Refusal.stale(promised) }
-  if @outdated_after is some(latest) and first > latest { return none }
+  if @outdated_after is some(last_in_force) and first > last_in_force { return :call_again }
 
   @standing_promises.put(first, ballot)
   @outdated_after = first
   @free_outdated_promises(max_rows)
-  entries
+  :done(entries)
 }
 
 // Frees no more than `max_rows` of the standing promises that a later one has taken the place of.
@@ -235,8 +241,11 @@ pub fn State.free_outdated_promises(edit self, max_rows: StepSize) {
   claim @installed == old @installed
   claim if is_valid(old self) { is_safe_change(old self, self) }
 
-  latest = @outdated_after else return
-  freed = @standing_promises.remove_range(:between(latest + 1, paxos.max_slot + 1), limit: max_rows)
+  last_in_force = @outdated_after else return
+  freed = @standing_promises.remove_range(
+    :between(last_in_force + 1, paxos.max_slot + 1),
+    limit: max_rows,
+  )
   if freed.size < max_rows { @outdated_after = none }
 }
 
@@ -316,10 +325,13 @@ fn State.is_decided(self, at: Boundary) -> Bool {
 
 // ## Trimming
 
-// Trims all the slots before `end`, but frees no more than `max_rows` rows of each table. Returns
-// true if none are left to free. Only the first call for an `end` can be refused, so no other
-// request can stop a long trim partway.
-pub fn State.trim_toward(edit self, end: Slot, max_rows: StepSize) -> Bool fails Refusal {
+pub type TrimStep =
+  | done
+  | call_again  // The slots are trimmed, but some of their rows have yet to be freed.
+
+// Trims all the slots before `end`, but frees no more than `max_rows` rows of each table. Only the
+// first call for an `end` can be refused, so no other request can stop a long trim partway.
+pub fn State.trim_toward(edit self, end: Slot, max_rows: StepSize) -> TrimStep fails Refusal {
   claim succeeds == (end <= ((old @installed)?.id.slot else old @first_undecided))
   claim if fails refusal and is_valid(old self) {
     match old @installed {
@@ -329,7 +341,8 @@ pub fn State.trim_toward(edit self, end: Slot, max_rows: StepSize) -> Bool fails
   }
 
   claim if succeeds {
-    @first_kept == max(old @first_kept, end) and result == safety.has_freed_trimmed_rows(self)
+    @first_kept == max(old @first_kept, end)
+      and (result is :done) == safety.has_freed_trimmed_rows(self)
   }
 
   claim if is_valid(old self) { same_promises(old self, self) }
@@ -346,7 +359,7 @@ pub fn State.trim_toward(edit self, end: Slot, max_rows: StepSize) -> Bool fails
   @first_kept = max(@first_kept, end)
   @first_undecided = max(@first_undecided, end)
   while @is_decided(@first_undecided) { @first_undecided += 1 }
-  if not @has_trimmed_rows() { return true }
+  if not @has_trimmed_rows() { return :done }
 
   if @outdated_after is not none {
     @free_outdated_promises(max_rows)  // The row that outdates them may be one to be trimmed.
@@ -357,7 +370,7 @@ pub fn State.trim_toward(edit self, end: Slot, max_rows: StepSize) -> Bool fails
   }
 
   _ = @entries.remove_range(:before(@first_kept), limit: max_rows)
-  not @has_trimmed_rows()
+  if @has_trimmed_rows() { :call_again } else { :done }
 }
 
 fn State.has_trimmed_rows(self) -> Bool {
@@ -366,6 +379,8 @@ fn State.has_trimmed_rows(self) -> Bool {
   not @entries.all().before(@first_kept).limit(1).keys().is_empty()
     or not @standing_promises.all().before(@first_kept).limit(1).keys().is_empty()
 }
+
+// ## Repacking
 
 // Saves the rows from `first` up to `end` again, which moves them in memory (repacking.stet).
 pub fn State.repack(edit self, first: Slot, end: Boundary) {
@@ -397,30 +412,35 @@ fn State.check_wanted(self, id: SnapshotId) fails Refusal {
   }
 }
 
-// Refuses a part that this state rules out, whatever its value. Returns true if it's one of the
-// installed snapshot's.
-pub fn State.admit_part(self, id: SnapshotId, index: PartIndex) -> Bool fails Refusal {
+// Where the snapshot stands, for a part or an install that isn't refused.
+pub type Admission = not_installed | already_installed
+
+// Refuses a part that this state rules out, whatever its value.
+pub fn State.admit_part(self, id: SnapshotId, index: PartIndex) -> Admission fails Refusal {
   claim succeeds
     == (is_wanted(self, id) and if installed_count(self, id) is some(count) { index < count })
   claim if fails refusal {
     if is_wanted(self, id) { refusal is :conflict } else { says_unwanted(self, refusal, id) }
   }
 
-  claim if succeeds { result == (installed_count(self, id) is not none) }
+  claim if succeeds {
+    (result is :already_installed) == (installed_count(self, id) is not none)
+  }
 
   @check_wanted(id)
-  installed = @installed else return false
-  if installed.id != id { return false }
+  installed = @installed else return :not_installed
+  if installed.id != id { return :not_installed }
   if index >= installed.count { fail Refusal.conflict }
-  true
+  :already_installed
 }
 
 // Refuses an install unless `saved`, the indexes of the snapshot's parts that are on disk, is just
-// what it needs. Returns true if it's the installed one.
-pub fn State.admit_install(self, snapshot: Snapshot, saved: Set<PartIndex>) -> Bool fails Refusal {
+// what it needs.
+pub fn State.admit_install(self, snapshot: Snapshot, saved: Set<PartIndex>) -> Admission
+    fails Refusal {
   claim succeeds == safety.can_install(self, snapshot, saved)
   claim if fails refusal { safety.says_cannot_install(self, refusal, snapshot, saved) }
-  claim if succeeds { result == (@installed == snapshot) }
+  claim if succeeds { (result is :already_installed) == (@installed == snapshot) }
 
   // The harm to rule out: a snapshot that lacks a part, or that drops one that was confirmed.
   claim if succeeds {
@@ -437,7 +457,7 @@ pub fn State.admit_install(self, snapshot: Snapshot, saved: Set<PartIndex>) -> B
     if not saved.has(index) { fail Refusal.missing(index) }
   }
 
-  @installed == snapshot
+  if @installed == snapshot { :already_installed } else { :not_installed }
 }
 
 // This admits it again, since a trim may have come since.
@@ -459,13 +479,16 @@ pub fn State.install(edit self, snapshot: Snapshot, saved: Set<PartIndex>) fails
   @installed = snapshot
 }
 
+// Where the snapshot stands, for a drop that isn't refused.
+pub type DropAdmission = not_superseded | already_superseded
+
 // Refuses to drop the installed snapshot, which may be all that's left of the trimmed slots.
-// Returns true if that supersedes this one.
-pub fn State.admit_drop(self, id: SnapshotId) -> Bool fails Refusal {
+pub fn State.admit_drop(self, id: SnapshotId) -> DropAdmission fails Refusal {
   claim succeeds == (installed_count(self, id) is none)
   claim if fails refusal { refusal is :conflict }
   claim if succeeds {
-    result == (@installed is some(installed) and safety.is_superseded(id, installed))
+    (result is :already_superseded)
+      == (@installed is some(installed) and safety.is_superseded(id, installed))
   }
 
   // The harm to rule out: dropping a part that a member who rejoins could ask for.
@@ -473,7 +496,7 @@ pub fn State.admit_drop(self, id: SnapshotId) -> Bool fails Refusal {
     every index: PartIndex { not @has_installed_part(id, index) }
   }
 
-  installed = @installed else return false
+  installed = @installed else return :not_superseded
   if installed.id == id { fail Refusal.conflict }
-  installed.supersedes(id)
+  if installed.supersedes(id) { :already_superseded } else { :not_superseded }
 }

@@ -73,22 +73,22 @@ pub spec fn confirms(sent: [u8], request: Request) -> Bool {
       (its_ballot, its_slot) == (ballot, slot)
         and sent == slot_lines(slot, entry) + "PROMISED {ballot} {slot}\n"
     }
-    :prepare_from(ballot, first) => any State.prepare_from(_, its_ballot, its_first) returned made {
-      made is some(entries)
+    :prepare_from(ballot, first) => any State.prepare_from(_, its_ballot, its_first) returned step {
+      step is :done(entries)
         and (its_ballot, its_first) == (ballot, first)
         and sent == report(entries, first, paxos.max_slot) + "PROMISED-FROM {ballot} {first}\n"
     }
     :accept(ballot, slot, value) =>
       State.accept(_, ballot, slot, value) returned _ and sent == "ACCEPTED {ballot} {slot}\n"
     :learn(slot, value) => State.learn(_, slot, value) returned _ and sent == "LEARNED {slot}\n"
-    :list(first, last) => any State.snapshot_from(_, its_first) returned entries {
+    :read(first, last) => any State.entries_to_report(_, its_first) returned entries {
       its_first == first and sent == report(entries, first, last) + "END\n"
     }
     :holes(first) => any reports.add_holes(_, _, _, its_first) returned undecided {
       its_first == first
         and sent == hole_lines(undecided.holes) + "UNDECIDED-FROM {undecided.tail}\n"
     }
-    :trim(end) => State.trim_toward(_, end) returned true and sent == "TRIMMED {end}\n"
+    :trim(end) => State.trim_toward(_, end) returned :done and sent == "TRIMMED {end}\n"
     :status => any Database<State>.state returned saved {
       sent == "STATUS {saved.first_kept} {saved.first_undecided}\n"
     }
