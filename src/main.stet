@@ -19,7 +19,7 @@ import ./snapshots
 import ./state { database, State }
 import ./talk
 
-// Only a request changes what's stored. Repacking saves the same rows again.
+// Only a request changes what's stored. `repack` claims that it leaves every row as it was.
 claim never uses saved_state.Database.change except [requests.answer, repacking.repack]
 
 // However many rows are stored, they're only removed a step at a time.

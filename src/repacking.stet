@@ -10,7 +10,8 @@ import server/config
 import server/rules
 import ./memory
 import ./paxos { Boundary, Entry, Slot }
-import ./state { database, rows_per_step }
+import ./safety
+import ./state { database, rows_per_step, State }
 
 // ## The schedule
 
@@ -196,7 +197,12 @@ fn win_back(trimmed: Int) {
   })
 }
 
+// This is the only code outside a request that may make a change to the store (main.stet).
 pub fn repack(batch: Batch) {
+  // The store gives `rules` the state before and after each change, so this covers all that any
+  // change here does, and not just its call of `State.repack`.
+  claim before State.rules(earlier, later, _) { safety.same_rows(earlier, later) }
+
   // The store also holds on to the old rows, for as long as it takes to rewrite its log.
   while not config.has_memory_for_growth(bytes_per_step) and tasks.sleep(100ms) is :woke {}
   database.change(rules.no_caller(), (state, _) => state.repack(batch.first, batch.end))
